@@ -1,0 +1,24 @@
+// One takeoff and landing, as it was booked or as it was flown.
+import json { Json }
+import time
+
+pub fn is_code(text: Str) -> Bool { text.bytes.all(byte => byte is 'A'..='Z' | '0'..='9') }
+
+pub type Airport = Text where it.size == 3 and is_code(it), "must be three capitals, such as JFK"
+pub type Carrier = Text where it.size == 2 and is_code(it), "must be two capitals or digits"
+
+pub type Cabin = economy | premium | business | first
+
+pub data Leg {
+  date: time.Date,  // This is the local date of departure.
+  carrier: Carrier,
+  number: u16,
+  origin: Airport,
+  destination: Airport,
+  cabin: Cabin,
+}
+
+pub Leg is Json {
+  origin as "from"
+  destination as "to"
+}

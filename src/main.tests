@@ -1,0 +1,51 @@
+// These tests run the real main, with the real Python, on a simulated machine.
+import server/scenarios { CommandResult, run_command }
+
+const one_chart = `
+  [{"carrier": "ZA", "since": "2026-01-01", "minimum": 500, "statuses": {"gold": 50},
+    "cabins": {"economy": 100, "premium": 110, "business": 150, "first": 200}}]
+  `
+
+const one_trip = `
+  [{"name": "Home", "member": "M1", "status": "gold",
+    "booked": [{"date": "2026-03-01", "carrier": "ZA", "number": 1, "from": "JFK", "to": "LAX",
+                "cabin": "business", "changed_by": "airline"}],
+    "flown": [{"date": "2026-03-01", "carrier": "ZA", "number": 1, "from": "JFK", "to": "LAX",
+               "cabin": "economy"}]}]
+  `
+
+fn with_files(charts_json: Str, trips_json: Str, scene: fn()) {
+  files = [("charts", charts_json.bytes), ("trips", trips_json.bytes)]
+  scenarios.run(main, autostart: false, files: files, scene)
+}
+
+fn expect_refusal(charts_json: Str, trips_json: Str, message: Str) {
+  with_files(charts_json, trips_json, () => {
+    expect run_command("charts trips")
+      == CommandResult { exit_code: 1, stderr: "miles: {message}\n" }
+  })
+}
+
+test "prints the old award" with scenarios {
+  with_files(one_chart, one_trip, () => {
+    expect run_command("charts trips") == CommandResult { stdout: "Home: 3704\n" }
+  })
+}
+
+test "a misspelled name is refused" with scenarios {
+  message = `trips: "[0].booked[0]": line 3: changedby isn't allowed here. Did you mean changed_by?`
+  expect_refusal(one_chart, one_trip.replace("changed_by", "changedby"), message)
+}
+
+test "a rate that's out of range is refused" with scenarios {
+  message = `charts: "[0].cabins.premium": must be 0 to 65535`
+  expect_refusal(one_chart.replace("110", "-1"), one_trip, message)
+}
+
+test "a missing file or operand exits with 2" with scenarios {
+  with_files(one_chart, one_trip, () => {
+    expect run_command("charts x")
+      == CommandResult { exit_code: 2, stderr: "miles: x: no such file or folder\n" }
+    expect run_command("charts").exit_code == 2
+  })
+}

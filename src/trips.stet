@@ -1,0 +1,22 @@
+// A member's trip: what was booked, who changed it, and what was flown.
+import format { Flat }
+import json { Json }
+import ./charts { Status }
+import ./legs { Leg, is_code }
+
+// Only one spelling is allowed, so that one member can't be taken for two.
+pub type Member = Text where not it.is_empty() and is_code(it), "must be capitals and digits"
+
+pub type Party = airline | passenger
+
+pub data Booking { leg: Flat<Leg>, changed_by: Party? }
+
+pub data Trip {
+  name: Text,
+  member: Member,
+  status: Status,
+  booked: List<Booking>,
+  flown: List<Leg>,
+}
+
+pub Trip is Json
