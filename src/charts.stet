@@ -1,7 +1,7 @@
 // The earning charts, which say what each airline's flights earn from a given date.
 import json { Json }
 import time
-import ./legs { Carrier }
+import ./legs { Cabin, Carrier }
 
 pub type Status = basic | silver | gold | platinum
 pub type Percent = u16
@@ -22,3 +22,40 @@ pub data Chart {
 }
 
 pub Chart is Json
+
+pub fn Chart.cabin_rate(self, cabin: Cabin) -> Percent {
+  match cabin {
+    :economy => @cabins.economy
+    :premium => @cabins.premium
+    :business => @cabins.business
+    :first => @cabins.first
+  }
+}
+
+pub fn Chart.status_rate(self, status: Status) -> Percent {
+  match status {
+    :basic => 0
+    :silver => @statuses.silver
+    :gold => @statuses.gold
+    :platinum => @statuses.platinum
+  }
+}
+
+fn Chart.has_started(self, carrier: Str, date: time.Date) -> Bool {
+  @carrier == carrier and @since <= date
+}
+
+// Returns the carrier's latest chart that had started by that date. The charts can be in any order.
+pub fn chart_in_force(charts: [Chart], carrier: Str, date: time.Date) -> Chart? {
+  claim (result is none)
+    == not charts.any(chart => chart.carrier == carrier and chart.since <= date)
+  claim if result is some(found) {
+    charts.has(found) and found.carrier == carrier and found.since <= date
+  }
+
+  claim if result is some(found) {
+    not charts.any(chart => chart.carrier == carrier and found.since < chart.since <= date)
+  }
+
+  charts.filter(chart => chart.has_started(carrier, date)).max_by(chart => chart.since)
+}
