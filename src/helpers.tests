@@ -1,7 +1,9 @@
-// Short ways to write legs and charts in tests.
+// Short ways to write legs, trips and charts in tests.
+import format { Flat }
 import time
-import ./charts { CabinRates, Chart, Percent, StatusRates }
+import ./charts { CabinRates, Chart, Percent, Status, StatusRates }
 import ./legs { Cabin, Leg }
+import ./trips { Booking, Party, Trip }
 
 // Day 1 is the first of March 2026.
 pub fn day(number: Int) -> time.Date {
@@ -19,6 +21,24 @@ pub fn leg(text: Str) -> Leg {
     origin: words[2][..3],
     destination: words[2][4..],
     cabin: Cabin.from_name(words.get(3) else "economy") else panic("that's a cabin"),
+  }
+}
+
+// Reads a leg that may say who changed it, as in "3 ZA12 JFK-LAX / airline".
+fn booking(text: Str) -> Booking {
+  (leg_text, party) = text.cut('/')
+  changed_by = party.map(name => Party.from_name(name.trim()) else panic("that's a party"))
+  Booking { leg: Flat(leg(leg_text)), changed_by }
+}
+
+// The legs are separated by commas.
+pub fn trip(booked: Str, flown: Str, status: Status = :basic) -> Trip {
+  Trip {
+    name: "Test",
+    member: "M1",
+    status,
+    booked: booked.split(',').filter(text => not text.is_blank()).map(text => booking(text)),
+    flown: flown.split(',').filter(text => not text.is_blank()).map(text => leg(text)),
   }
 }
 

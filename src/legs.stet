@@ -22,3 +22,14 @@ pub Leg is Json {
   origin as "from"
   destination as "to"
 }
+
+Leg is Shown {
+  fn text(self) -> Text { "{@date} {@carrier} {@number} {@origin}-{@destination}" }
+}
+
+// A flight takes off once, wherever it lands and whichever cabin the member sits in.
+pub data Flight { date: time.Date, carrier: Carrier, number: u16, origin: Airport }
+
+pub fn Leg.flight(self) -> Flight {
+  Flight { date: @date, carrier: @carrier, number: @number, origin: @origin }
+}

@@ -6,6 +6,7 @@ import io
 import json { Json }
 import system
 import ./charts { Chart }
+import ./checks
 import ./legacy { Legacy }
 import ./trips { Trip }
 
@@ -38,8 +39,19 @@ fn read_list<T: Json + Owned>(file: cli.File) -> List<T> {
 
 fn run(options: Options) {
   all_charts = read_list<Chart>(options.charts)
+  checks.check_charts(all_charts) catch e {
+    message = "{options.charts.text()}: {e.chart.carrier} has two charts since {e.chart.since}"
+    fail Failure { cause: :bad_data, message }
+  }
+
+  all_trips = read_list<Trip>(options.trips)
+  checks.check_trips(all_trips) catch e {
+    message = "{options.trips.text()}: {e.trip}: {e.leg} {e.fault.message}"
+    fail Failure { cause: :bad_data, message }
+  }
+
   var output = ""
-  for trip in read_list<Trip>(options.trips) {
+  for trip in all_trips {
     output.add("{trip.name}: {Legacy.award(trip.flown, trip.status, all_charts)}\n")
   }
 

@@ -42,6 +42,16 @@ test "a rate that's out of range is refused" with scenarios {
   expect_refusal(one_chart.replace("110", "-1"), one_trip, message)
 }
 
+test "a refusal names the trip and the leg" with scenarios {
+  message = "trips: Home: 2026-03-01 ZA 1 JFK-LAX wasn't flown as booked, so it needs changed_by"
+  expect_refusal(one_chart, one_trip.replace(`, "changed_by": "airline"`, ""), message)
+}
+
+test "two charts can't start together" with scenarios {
+  entry = one_chart[1..one_chart.size - 1]
+  expect_refusal("[{entry}, {entry}]", one_trip, "charts: ZA has two charts since 2026-01-01")
+}
+
 test "a missing file or operand exits with 2" with scenarios {
   with_files(one_chart, one_trip, () => {
     expect run_command("charts x")

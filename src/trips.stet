@@ -2,7 +2,7 @@
 import format { Flat }
 import json { Json }
 import ./charts { Status }
-import ./legs { Leg, is_code }
+import ./legs { Flight, Leg, is_code }
 
 // Only one spelling is allowed, so that one member can't be taken for two.
 pub type Member = Text where not it.is_empty() and is_code(it), "must be capitals and digits"
@@ -20,3 +20,12 @@ pub data Trip {
 }
 
 pub Trip is Json
+
+pub fn Trip.booked_legs(self) -> List<Leg> { @booked.map(booking => booking.leg.value) }
+
+// Says where each flight is among the flown legs.
+pub fn Trip.flown_positions(self) -> Map<Flight, Size> {
+  var positions = Map<Flight, Size>()
+  for at, leg in @flown { positions[leg.flight()] = at }
+  positions
+}

@@ -1,0 +1,137 @@
+// Refuses records that can't be right, or that would credit a flight twice.
+import time
+import ./charts { Chart }
+import ./legs { Airport, Flight, Leg }
+import ./trips { Member, Trip }
+
+pub data RepeatedChart { chart: Chart }
+
+pub table Fault | message: Str {
+  goes_nowhere  | "lands where it took off"
+  out_of_order  | "is listed after a later leg"
+  repeated      | "is listed twice"
+  codeshare     | "repeats an earlier leg under another flight number"
+  other_trip    | "also earns miles in another of this member's trips"
+  unexplained   | "wasn't flown as booked, so it needs changed_by"
+  swapped       | "is in a different order in the booked and the flown legs"
+}
+
+pub data BadLeg { trip: Text, leg: Leg, fault: Fault }
+
+// Returns the position of the first item whose key an earlier item has.
+fn first_repeat<T, K: Key + Copy>(items: [T], key: pure fn(T) -> K) -> Size? {
+  claim (result is none) == items.all_distinct(key)
+
+  var seen = Set<K>()
+  for at, item in items {
+    invariant every known in seen {
+      any before in 0..at { key(items[before]) == known }
+    }
+
+    if seen.has(key(item)) { return at }
+    seen.add(key(item))
+  }
+
+  none
+}
+
+pub fn check_charts(charts: [Chart]) {
+  if first_repeat(charts, chart => (chart.carrier, chart.since)) is some(at) {
+    fail RepeatedChart { chart: charts[at] }
+  }
+}
+
+// Checks a trip's booked legs, or its flown ones.
+fn check_journey(trip: Str, journey: [Leg]) {
+  claim if succeeds { journey.all_distinct(leg => leg.flight()) }
+
+  if first_repeat(journey, leg => leg.flight()) is some(at) {
+    fail BadLeg { trip, leg: journey[at], fault: :repeated }
+  }
+
+  var latest = journey.first()?.date else return
+
+  // These are the airports that were left, and not returned to.
+  var departures = Map<Airport, Leg>()
+  for leg in journey {
+    if leg.origin == leg.destination { fail BadLeg { trip, leg, fault: :goes_nowhere } }
+
+    // Dates are local, so crossing the date line can take them back a day.
+    if time.days_between(leg.date, latest) > 1 { fail BadLeg { trip, leg, fault: :out_of_order } }
+    if leg.date > latest { latest = leg.date }
+
+    if departures.get(leg.origin) is some(earlier)
+        and earlier.date == leg.date
+        and earlier.destination == leg.destination {
+      fail BadLeg { trip, leg, fault: :codeshare }
+    }
+
+    departures[leg.origin] = leg
+    _ = departures.swap_remove(leg.destination)
+  }
+}
+
+// Guessing who made a change would either withhold miles that are owed, or reward a no-show.
+fn check_changes(trip: Trip) {
+  positions = trip.flown_positions()
+  var previous = -1
+  for booking in trip.booked {
+    leg = booking.leg.value
+    var is_as_booked = false
+    if positions.get(leg.flight()) is some(at) {
+      if at < previous { fail BadLeg { trip: trip.name, leg, fault: :swapped } }
+      previous = at
+      is_as_booked = trip.flown[at] == leg
+    }
+
+    if not is_as_booked and booking.changed_by is none {
+      fail BadLeg { trip: trip.name, leg, fault: :unexplained }
+    }
+  }
+}
+
+// Returns the booked legs that weren't flown because of the airline. They earn miles too.
+fn taken_away(trip: Trip) -> List<Leg> {
+  positions = trip.flown_positions()
+  trip.booked
+    .filter(booking => booking.changed_by == :airline)
+    .map(booking => booking.leg.value)
+    .filter(leg => not positions.has(leg.flight()))
+}
+
+spec fn share_a_flight(a: Trip, b: Trip) -> Bool {
+  a.member == b.member and any x in a.flown {
+    any y in b.flown { x.flight() == y.flight() }
+  }
+}
+
+pub fn check_trips(trips: [Trip]) {
+  // **Credited once.** No member has the same flight twice, in one trip or in two.
+  claim if succeeds {
+    every trip in trips { trip.flown.all_distinct(leg => leg.flight()) }
+  }
+
+  claim if succeeds {
+    every i in 0..trips.size {
+      every j in 0..i { not share_a_flight(trips[i], trips[j]) }
+    }
+  }
+
+  var credited = Set<(Member, Flight)>()
+  for at, trip in trips {
+    invariant every earlier in trips[..at] {
+      every leg in earlier.flown { credited.has((earlier.member, leg.flight())) }
+    }
+
+    check_journey(trip.name, trip.booked_legs())
+    check_journey(trip.name, trip.flown)
+    check_changes(trip)
+
+    earning = trip.flown + taken_away(trip)
+    if earning.first_where(leg => credited.has((trip.member, leg.flight()))) is some(leg) {
+      fail BadLeg { trip: trip.name, leg, fault: :other_trip }
+    }
+
+    credited.extend(earning.map(leg => (trip.member, leg.flight())))
+  }
+}

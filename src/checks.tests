@@ -1,0 +1,50 @@
+import ./helpers { trip }
+
+fn fault_in(trips: [Trip]) -> Fault? {
+  check_trips(trips) catch e { return e.fault }
+  none
+}
+
+fn fault(booked: Str, flown: Str) -> Fault? { fault_in([trip(booked, flown)]) }
+
+test "a flight can't be listed twice, even in another cabin" {
+  expect fault("", "1 ZA1 JFK-LAX, 1 ZA2 LAX-JFK, 1 ZA1 JFK-LAX first") == :repeated
+  expect fault("1 ZA1 JFK-LAX / airline, 1 ZA1 JFK-LAX / airline", "") == :repeated
+  expect fault("", "1 ZA1 JFK-LAX, 2 ZA1 JFK-LAX") is none
+  expect fault("", "1 ZA1 JFK-ORD, 1 ZA1 ORD-LAX") is none
+}
+
+test "a leg that both partners report is refused, but a shuttle can be flown twice" {
+  expect fault("", "1 ZA1 JFK-LAX, 1 ZB9 JFK-LAX") == :codeshare
+  expect fault("", "1 ZA1 JFK-ORD, 1 ZA2 ORD-LAX, 1 ZB9 JFK-ORD") == :codeshare
+  expect fault("", "1 ZA1 JFK-BOS, 1 ZA2 BOS-JFK, 1 ZA3 JFK-BOS") is none
+}
+
+test "a flight earns in only one of a member's trips" {
+  flown = trip("", "1 ZA1 JFK-LAX")
+  canceled = trip("1 ZA1 JFK-LAX / airline", "")
+  expect fault_in([flown, flown]) == :other_trip
+  expect fault_in([canceled, flown]) == :other_trip
+  expect fault_in([canceled, canceled]) == :other_trip
+  expect fault_in([flown, Trip { ..flown, member: "M2" }]) is none
+  expect fault_in([trip("1 ZA1 JFK-LAX / passenger", ""), flown]) is none
+}
+
+test "dates go back only as far as the date line takes them" {
+  expect fault("", "2 ZA1 HND-HNL, 1 ZA2 HNL-LAX") is none
+  expect fault("", "3 ZA1 HND-HNL, 1 ZA2 HNL-LAX") == :out_of_order
+  expect fault("", "3 ZA1 HND-HNL, 2 ZA2 HNL-LAX, 1 ZA3 LAX-JFK") == :out_of_order
+}
+
+test "a change has to say who made it" {
+  expect fault("1 ZA1 JFK-LAX", "1 ZA1 JFK-LAX") is none
+  expect fault("1 ZA1 JFK-LAX / airline", "1 ZA1 JFK-LAX") is none
+  for flown in ["", "1 ZA1 JFK-LAX first", "1 ZA1 JFK-SFO", "2 ZA1 JFK-LAX", "1 ZB1 JFK-LAX"] {
+    expect fault("1 ZA1 JFK-LAX", flown) == :unexplained
+  }
+}
+
+test "impossible journeys are refused" {
+  expect fault("", "1 ZA1 JFK-JFK") == :goes_nowhere
+  expect fault("1 ZA1 JFK-BOS, 1 ZA2 BOS-JFK", "1 ZA2 BOS-JFK, 1 ZA1 JFK-BOS") == :swapped
+}
