@@ -1,0 +1,60 @@
+// Lines a trip's flown legs up with its booked ones.
+import ./earning { RatedLeg }
+import ./trips { Party }
+
+pub data RatedBooking { rated: RatedLeg, changed_by: Party? }
+
+// Some flown legs, and the booked legs that they cover. One of the lists may be empty.
+pub data Match { booked: List<RatedBooking>, flown: List<RatedLeg> }
+
+pub spec fn all_booked(matches: [Match]) -> [RatedBooking] { matches.flat_map(each => each.booked) }
+pub spec fn all_flown(matches: [Match]) -> [RatedLeg] { matches.flat_map(each => each.flown) }
+
+pub spec fn is_as_booked(booked: [RatedBooking], flown: [RatedLeg]) -> Bool {
+  booked.size == flown.size and every at in 0..flown.size { booked[at].rated == flown[at] }
+}
+
+// A flight that was diverted is the start of a rerouting, so it doesn't count as the same.
+fn is_same_flight(a: RatedLeg, b: RatedLeg) -> Bool {
+  a.leg.flight() == b.leg.flight() and a.leg.destination == b.leg.destination
+}
+
+// Matches a stretch of the trip in which no booked flight was flown.
+fn replacements(booked: [RatedBooking], flown: [RatedLeg]) -> List<Match> {
+  claim all_booked(result) == booked and all_flown(result) == flown
+  claim if booked.is_empty() and flown.is_empty() { result.is_empty() }
+
+  if booked.is_empty() and flown.is_empty() { return [] }
+  [Match { booked: copy booked, flown: copy flown }]
+}
+
+pub fn align(booked: [RatedBooking], flown: [RatedLeg]) -> List<Match> {
+  // **Credited once.** Each leg is in exactly one match, and they stay in order.
+  claim all_flown(result) == flown
+  claim all_booked(result) == booked
+
+  // In an undisrupted trip, each leg covers itself.
+  claim if is_as_booked(booked, flown) { result.all(each => is_as_booked(each.booked, each.flown)) }
+
+  var matches = List<Match>(), booked_done = 0, flown_done = 0
+  for booked_at, booking in booked {
+    invariant 0 <= booked_done <= booked_at and 0 <= flown_done <= flown.size
+    invariant all_booked(matches) == booked[..booked_done]
+    invariant all_flown(matches) == flown[..flown_done]
+    invariant if is_as_booked(booked, flown) {
+      booked_done == booked_at
+        and flown_done == booked_at
+        and matches.all(each => is_as_booked(each.booked, each.flown))
+    }
+
+    skipped =
+      flown[flown_done..].find_where(leg => is_same_flight(leg, booking.rated)) else continue
+    flown_at = flown_done + skipped
+    matches.append(replacements(booked[booked_done..booked_at], flown[flown_done..flown_at]))
+    matches.push(Match { booked: [booking], flown: [flown[flown_at]] })
+    booked_done = booked_at + 1
+    flown_done = flown_at + 1
+  }
+
+  matches + replacements(booked[booked_done..], flown[flown_done..])
+}
