@@ -1,13 +1,14 @@
 // miles CHARTS TRIPS
 //
-// Prints the old award for each trip.
+// Prints the old and the new award for each trip.
 import cli
 import io
 import json { Json }
 import system
 import ./charts { Chart }
 import ./checks
-import ./legacy { Legacy }
+import ./comparison { Comparison }
+import ./earning
 import ./trips { Trip }
 
 // Compares the old and the new frequent flyer awards for each trip.
@@ -22,6 +23,7 @@ table Cause   | exit_code: u8 {
   bad_data    | 1
   unreadable  | 2
   output_lost | 3
+  mismatch    | 4
 }
 
 type Failure { cause: Cause, message: Text }
@@ -34,6 +36,21 @@ fn read_list<T: Json + Owned>(file: cli.File) -> List<T> {
 
   json.decode_strict<List<T>>(source) catch e {
     fail Failure { cause: :bad_data, message: "{file.text()}: {e}" }
+  }
+}
+
+fn compare(trip: Trip, all_charts: [Chart]) -> Comparison {
+  comparison.compare(trip, all_charts) catch e {
+    fail match e {
+      earning.UnknownAirport(unknown) => Failure {
+        cause: :bad_data,
+        message: "{trip.name}: {unknown.airport} isn't a known airport",
+      }
+      comparison.Mismatch(miles) => Failure {
+        cause: :mismatch,
+        message: "{trip.name}: the flown legs earn {miles.in_stet}, but Python says {miles.in_python}",
+      }
+    }
   }
 }
 
@@ -52,7 +69,8 @@ fn run(options: Options) {
 
   var output = ""
   for trip in all_trips {
-    output.add("{trip.name}: {Legacy.award(trip.flown, trip.status, all_charts)}\n")
+    compared = compare(trip, all_charts)
+    output.add("{trip.name}: {compared.old_miles} {compared.award.miles}\n")
   }
 
   io.with_stdout(add => add(output)) catch e {

@@ -26,9 +26,9 @@ fn expect_refusal(charts_json: Str, trips_json: Str, message: Str) {
   })
 }
 
-test "prints the old award" with scenarios {
+test "prints both awards" with scenarios {
   with_files(one_chart, one_trip, () => {
-    expect run_command("charts trips") == CommandResult { stdout: "Home: 3704\n" }
+    expect run_command("charts trips") == CommandResult { stdout: "Home: 3704 4939\n" }
   })
 }
 
@@ -45,6 +45,10 @@ test "a rate that's out of range is refused" with scenarios {
 test "a refusal names the trip and the leg" with scenarios {
   message = "trips: Home: 2026-03-01 ZA 1 JFK-LAX wasn't flown as booked, so it needs changed_by"
   expect_refusal(one_chart, one_trip.replace(`, "changed_by": "airline"`, ""), message)
+}
+
+test "an unknown airport is refused" with scenarios {
+  expect_refusal(one_chart, one_trip.replace("LAX", "QQQ"), "Home: QQQ isn't a known airport")
 }
 
 test "two charts can't start together" with scenarios {
