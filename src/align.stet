@@ -1,5 +1,6 @@
 // Lines a trip's flown legs up with its booked ones.
 import ./earning { RatedLeg }
+import ./meetings { meetings }
 import ./trips { Party }
 
 pub data RatedBooking { rated: RatedLeg, changed_by: Party? }
@@ -19,13 +20,39 @@ fn is_same_flight(a: RatedLeg, b: RatedLeg) -> Bool {
   a.leg.flight() == b.leg.flight() and a.leg.destination == b.leg.destination
 }
 
+// Matches the legs between two meetings. Booked legs that nothing replaced stand alone, so that one
+// which the passenger skipped gets no guarantee from one which the airline canceled.
+fn between_meetings(booked: [RatedBooking], flown: [RatedLeg]) -> List<Match> {
+  claim all_booked(result) == booked and all_flown(result) == flown
+
+  if flown.is_empty() {
+    return booked.map(booking => Match { booked: [booking], flown: [] })
+  }
+
+  [Match { booked: copy booked, flown: copy flown }]
+}
+
 // Matches a stretch of the trip in which no booked flight was flown.
 fn replacements(booked: [RatedBooking], flown: [RatedLeg]) -> List<Match> {
   claim all_booked(result) == booked and all_flown(result) == flown
   claim if booked.is_empty() and flown.is_empty() { result.is_empty() }
 
-  if booked.is_empty() and flown.is_empty() { return [] }
-  [Match { booked: copy booked, flown: copy flown }]
+  if booked.is_empty() or flown.is_empty() { return between_meetings(booked, flown) }
+
+  var matches = List<Match>(), booked_done = 0, flown_done = 0
+  for next in meetings(booked.map(booking => booking.rated), flown) {
+    invariant 0 <= booked_done <= booked.size and 0 <= flown_done <= flown.size
+    invariant all_booked(matches) == booked[..booked_done]
+    invariant all_flown(matches) == flown[..flown_done]
+
+    matches.append(
+      between_meetings(booked[booked_done..next.booked], flown[flown_done..next.flown])
+    )
+    booked_done = next.booked
+    flown_done = next.flown
+  }
+
+  matches + between_meetings(booked[booked_done..], flown[flown_done..])
 }
 
 pub fn align(booked: [RatedBooking], flown: [RatedLeg]) -> List<Match> {

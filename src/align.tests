@@ -37,3 +37,49 @@ test "a leg may be dropped or added" {
   expect aligned("1 ZA1 BOS-JFK, 1 ZA2 JFK-LAX", "1 ZA2 JFK-LAX, 2 ZA3 LAX-SFO")
     == ["BOS-JFK > ", "JFK-LAX > JFK-LAX", " > LAX-SFO"]
 }
+
+test "a round trip that was rerouted both ways splits where it turns round" {
+  expect aligned(
+    "1 ZA1 BOS-ORD, 1 ZA2 ORD-LAX, 8 ZA3 LAX-BOS",
+    "1 ZB1 BOS-LAX, 8 ZB2 LAX-DEN, 8 ZB3 DEN-BOS",
+  ) == ["BOS-ORD ORD-LAX > BOS-LAX", "LAX-BOS > LAX-DEN DEN-BOS"]
+}
+
+test "hubs on the way out aren't taken for the same hubs on the way home" {
+  expect aligned(
+    "1 ZA1 BOS-LAX, 2 ZA2 LAX-ORD, 2 ZA3 ORD-BOS",
+    "1 ZB1 BOS-ORD, 1 ZB2 ORD-LAX, 2 ZB3 LAX-BOS",
+  ) == ["BOS-LAX > BOS-ORD ORD-LAX", "LAX-ORD ORD-BOS > LAX-BOS"]
+  expect aligned(
+    "1 ZA1 BOS-ORD, 1 ZA2 ORD-DEN, 1 ZA3 DEN-LAX, 8 ZA4 LAX-BOS",
+    "1 ZB1 BOS-LAX, 8 ZB2 LAX-ORD, 8 ZB3 ORD-DEN, 8 ZB4 DEN-BOS",
+  ) == ["BOS-ORD ORD-DEN DEN-LAX > BOS-LAX", "LAX-BOS > LAX-ORD ORD-DEN DEN-BOS"]
+}
+
+test "journeys meet at two airports of one city" {
+  expect aligned("1 ZA1 JFK-LHR, 8 ZA2 LHR-JFK", "1 ZB1 EWR-LGW, 8 ZB2 LGW-EWR")
+    == ["JFK-LHR > EWR-LGW", "LHR-JFK > LGW-EWR"]
+}
+
+test "a flight to the wrong city still covers its booking" {
+  expect aligned("1 ZA1 JFK-LAX, 8 ZA2 LAX-JFK", "1 ZA1 JFK-SFO, 8 ZB2 LAX-JFK")
+    == ["JFK-LAX > JFK-SFO", "LAX-JFK > LAX-JFK"]
+  expect aligned("1 ZA1 JFK-LAX", "1 ZB1 BOS-SFO") == ["JFK-LAX > BOS-SFO"]
+}
+
+test "a replacement covers its booking however late it is" {
+  expect aligned("1 ZA1 JFK-LAX, 2 ZA2 LAX-JFK", "2000000 ZA1 JFK-LAX, 2000001 ZA2 LAX-JFK")
+    == ["JFK-LAX > JFK-LAX", "LAX-JFK > LAX-JFK"]
+}
+
+test "a shuttle that slips by one round trip stays lined up" {
+  expect aligned(
+    "1 ZA1 JFK-BOS, 2 ZA2 BOS-JFK, 3 ZA1 JFK-BOS, 4 ZA2 BOS-JFK",
+    "3 ZB1 JFK-BOS, 4 ZB2 BOS-JFK, 5 ZB1 JFK-BOS, 6 ZB2 BOS-JFK",
+  ) == ["JFK-BOS > JFK-BOS", "BOS-JFK > BOS-JFK", "JFK-BOS > JFK-BOS", "BOS-JFK > BOS-JFK"]
+}
+
+test "legs that nothing replaced stand alone" {
+  expect aligned("1 ZA1 BOS-JFK, 1 ZA2 JFK-LAX, 8 ZA3 LAX-JFK, 8 ZA4 JFK-BOS", "1 ZB1 JFK-LAX")
+    == ["BOS-JFK > ", "JFK-LAX > JFK-LAX", "LAX-JFK > ", "JFK-BOS > "]
+}

@@ -1,5 +1,8 @@
 import ./charts { Status }
+import ./checks { check_trips }
 import ./helpers { test_charts, trip }
+import ./legs { Cabin }
+import ./trips { Party }
 
 // Returns the old award and the new one.
 fn awards(booked: Str, flown: Str, status: Status = :basic) -> (Int, Int) {
@@ -50,4 +53,74 @@ test "an upgrade doesn't pay for a downgrade" {
 test "nothing is awarded if Python disagrees about the flown legs" {
   Legacy.award.answer_next(2470)
   expect awards("1 ZA1 JFK-LAX", "1 ZA1 JFK-LAX") fails Mismatch { in_python: 2470, in_stet: 2469 }
+}
+
+test "a canceled leg gives no guarantee to a return that the passenger skipped" {
+  expect awards("1 ZA1 JFK-LAX / airline, 8 ZA2 LAX-JFK / passenger", "") == (0, 2469)
+}
+
+test "one replacement for a forced and a chosen change counts as forced" {
+  expect awards("1 ZA1 JFK-MIA / airline, 1 ZA2 MIA-LAX / passenger", "1 ZA3 JFK-LAX")
+    == (2469, 3430)
+}
+
+// The model builds a tour one stage at a time, so it knows which legs replaced which without lining
+// anything up. It takes all its miles from Python.
+table Line | code: Str {
+  own      | "ZA"
+  partner  | "ZB"
+  stranger | "ZX"
+}
+
+// If a path has a hub, it's one that no other path of its stage has, but other stages use it too.
+data Way { line: Line, has_hub: Bool, cabin: Cabin }
+
+type Change =
+  | kept
+  | cabin_changed(Party, Cabin)
+  | rebooked(Party, Way, is_late: Bool)
+  | dropped(Party)
+
+data Stage { way: Way, change: Change }
+
+const tour = ["JFK", "LAX", "SYD", "LHR", "JFK"]
+const hubs = ["ORD", "DXB"]
+
+fn Way.legs(self, stage: Int, is_replacement: Bool, is_late: Bool = false) -> List<Text> {
+  side = if is_replacement { 1 } else { 0 }
+  date = 7 * stage + 5 + if is_late { 1 } else { 0 }  // A late third stage gets ZA's worse chart.
+  hub = hubs[(stage + side) % 2]
+  routes: List<Text> = if @has_hub {
+    ["{tour[stage]}-{hub}", "{hub}-{tour[stage + 1]}"]
+  } else {
+    ["{tour[stage]}-{tour[stage + 1]}"]
+  }
+
+  routes.map(route => "{date} {@line.code}{side} {route} {@cabin.name}")
+}
+
+fn python_miles(legs: [Text], status: Status) -> Int {
+  Legacy.award(trip("", legs.join(",")).flown, status, test_charts())
+}
+
+test "a tour earns what its stages earn, one by one" (stages: [Stage; 4], status: Status) {
+  var booked = List<Text>(), flown = List<Text>(), expected = 0
+  for at, stage in stages {
+    planned = stage.way.legs(at, false)
+    (actual, party): (List<Text>, Party?) = match stage.change {
+      :kept => (planned, none)
+      :cabin_changed(by, cabin) => (Way { ..stage.way, cabin }.legs(at, false), by)
+      :rebooked(by, way, is_late) => (way.legs(at, true, is_late), by)
+      :dropped(by) => ([], by)
+    }
+
+    booked.append(planned.map(leg => if party is some(by) { "{leg} / {by.name}" } else { leg }))
+    flown.append(actual)
+    guaranteed = if party == :airline { python_miles(planned, status) } else { 0 }
+    expected += max(python_miles(actual, status), guaranteed)
+  }
+
+  check_trips([trip(booked.join(","), flown.join(","), status)])
+  expect awards(booked.join(","), flown.join(","), status)
+    == (python_miles(flown, status), expected)
 }
