@@ -9,6 +9,7 @@ import ./charts { Chart }
 import ./checks
 import ./comparison { Comparison }
 import ./earning
+import ./report
 import ./trips { Trip }
 
 // Compares the old and the new frequent flyer awards for each trip.
@@ -67,13 +68,12 @@ fn run(options: Options) {
     fail Failure { cause: :bad_data, message }
   }
 
-  var output = ""
-  for trip in all_trips {
-    compared = compare(trip, all_charts)
-    output.add("{trip.name}: {compared.old_miles} {compared.award.miles}\n")
-  }
-
-  io.with_stdout(add => add(output)) catch e {
+  // Every trip is worked out first, so that a bad one leaves no partial report.
+  comparisons = all_trips.map(trip => compare(trip, all_charts))
+  io.with_stdout(add => {
+    for compared in comparisons { add(report.trip_report(compared)) }
+    add(report.summary(comparisons))
+  }) catch e {
     fail Failure { cause: :output_lost, message: "the output is incomplete: {e}" }
   }
 }

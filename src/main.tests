@@ -26,10 +26,37 @@ fn expect_refusal(charts_json: Str, trips_json: Str, message: Str) {
   })
 }
 
+const one_report = """
+  Home (member M1, gold)
+              Date        Flight  Route    Cabin     Distance   Base  +Cabin  +Status  Miles
+    cabin changed, by the airline:
+      booked  2026-03-01  ZA 1    JFK-LAX  business     2,469  2,469   1,235    1,235  4,939
+      flown   2026-03-01  ZA 1    JFK-LAX  economy      2,469  2,469       0    1,235  3,704
+      top-up                                                                           1,235
+    Old award 3,704, new award 4,939
+
+  Change         Old award  New award   Gain
+  cabin changed      3,704      4,939  1,235
+  Total              3,704      4,939  1,235
+
+  """
+
 test "prints both awards" with scenarios {
   with_files(one_chart, one_trip, () => {
-    expect run_command("charts trips") == CommandResult { stdout: "Home: 3704 4939\n" }
+    expect run_command("charts trips") == CommandResult { stdout: one_report }
   })
+}
+
+test "no trips earn nothing" with scenarios {
+  stdout = "Change  Old award  New award  Gain\nTotal           0          0     0\n"
+  with_files("[]", "[]", () => {
+    expect run_command("charts trips") == CommandResult { stdout }
+  })
+}
+
+test "a name can't add lines to the report" with scenarios {
+  message = `trips: "[0].name": must be one line of plain text`
+  expect_refusal(one_chart, one_trip.replace("Home", `Home\nOld award 9`), message)
 }
 
 test "a misspelled name is refused" with scenarios {

@@ -7,12 +7,15 @@ import ./legs { Flight, Leg, is_code }
 // Only one spelling is allowed, so that one member can't be taken for two.
 pub type Member = Text where not it.is_empty() and is_code(it), "must be capitals and digits"
 
+pub type Name = Text
+  where not it.chars.any(c => c.is_unsafe_to_print()), "must be one line of plain text"
+
 pub type Party = airline | passenger
 
 pub data Booking { leg: Flat<Leg>, changed_by: Party? }
 
 pub data Trip {
-  name: Text,
+  name: Name,
   member: Member,
   status: Status,
   booked: List<Booking>,
