@@ -1,7 +1,6 @@
 // The earning charts, which say what each airline's flights earn from a given date.
 import json { Json }
-import time
-import ./legs { Cabin, Carrier }
+import ./legs { Cabin, Carrier, Date }
 
 pub type Status = basic | silver | gold | platinum
 pub type Percent = u16
@@ -15,7 +14,7 @@ pub data StatusRates { silver: Percent = 0, gold: Percent = 0, platinum: Percent
 // A chart lasts until its carrier's next one starts.
 pub data Chart {
   carrier: Carrier,
-  since: time.Date,
+  since: Date,
   minimum: u16 = 0,
   cabins: CabinRates,
   statuses: StatusRates = StatusRates {},
@@ -41,12 +40,12 @@ pub fn Chart.status_rate(self, status: Status) -> Percent {
   }
 }
 
-fn Chart.has_started(self, carrier: Str, date: time.Date) -> Bool {
+fn Chart.has_started(self, carrier: Str, date: Date) -> Bool {
   @carrier == carrier and @since <= date
 }
 
 // Returns the carrier's latest chart that had started by that date. The charts can be in any order.
-pub fn chart_in_force(charts: [Chart], carrier: Str, date: time.Date) -> Chart? {
+pub fn chart_in_force(charts: [Chart], carrier: Str, date: Date) -> Chart? {
   claim (result is none)
     == not charts.any(chart => chart.carrier == carrier and chart.since <= date)
   claim if result is some(found) {

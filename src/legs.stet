@@ -7,10 +7,13 @@ pub fn is_code(text: Str) -> Bool { text.bytes.all(byte => byte is 'A'..='Z' | '
 pub type Airport = Text where it.size == 3 and is_code(it), "must be three capitals, such as JFK"
 pub type Carrier = Text where it.size == 2 and is_code(it), "must be two capitals or digits"
 
+// Python's dates have no year 0.
+pub type Date = time.Date where it.year >= 1, "must be in the year 1 or later"
+
 pub type Cabin = economy | premium | business | first
 
 pub data Leg {
-  date: time.Date,  // This is the local date of departure.
+  date: Date,  // This is the local date of departure.
   carrier: Carrier,
   number: u16,
   origin: Airport,
@@ -28,7 +31,7 @@ Leg is Shown {
 }
 
 // A flight takes off once, wherever it lands and whichever cabin the member sits in.
-pub data Flight { date: time.Date, carrier: Carrier, number: u16, origin: Airport }
+pub data Flight { date: Date, carrier: Carrier, number: u16, origin: Airport }
 
 pub fn Leg.flight(self) -> Flight {
   Flight { date: @date, carrier: @carrier, number: @number, origin: @origin }

@@ -69,6 +69,16 @@ test "a rate that's out of range is refused" with scenarios {
   expect_refusal(one_chart.replace("110", "-1"), one_trip, message)
 }
 
+test "a date that Python can't hold is refused" with scenarios {
+  rule = "must be in the year 1 or later"
+  expect_refusal(one_chart.replace("2026", "0000"), one_trip, "charts: \"[0].since\": {rule}")
+  expect_refusal(
+    one_chart,
+    one_trip.replace("2026", "0000"),
+    "trips: \"[0].booked[0].date\": {rule}",
+  )
+}
+
 test "a refusal names the trip and the leg" with scenarios {
   message = "trips: Home: 2026-03-01 ZA 1 JFK-LAX wasn't flown as booked, so it needs changed_by"
   expect_refusal(one_chart, one_trip.replace(`, "changed_by": "airline"`, ""), message)
