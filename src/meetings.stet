@@ -36,37 +36,45 @@ fn pair_score(a: Event, b: Event) -> Int? {
   full_weight * half_weight_days / (half_weight_days + days_apart)
 }
 
-// Returns a table whose [i][j] is the best total score for booked[i..] and flown[j..].
-fn best_scores(booked: [Event], flown: [Event]) -> List<List<Int>> {
-  var best = List.filled(booked.size + 1, List.filled(flown.size + 1, 0))
+type Move = pair | skip_booked | skip_flown
+
+// Returns a table whose [i][j] is the first move of the best way to line up booked[i..] and
+// flown[j..]. A score is only kept for two rows, since it's eight times the size of a move.
+fn best_moves(booked: [Event], flown: [Event]) -> List<List<Move>> {
+  var moves = List.filled(booked.size, List.filled(flown.size, Move.pair))
+  var scores = List.filled(flown.size + 1, 0), next_scores = List.filled(flown.size + 1, 0)
   for i in reverse 0..booked.size {
+    swap(edit scores, edit next_scores)
     for j in reverse 0..flown.size {
-      best[i][j] = max(best[i + 1][j], best[i][j + 1])
-      if pair_score(booked[i], flown[j]) is some(score) {
-        best[i][j] = max(best[i][j], score + best[i + 1][j + 1])
+      scores[j] = max(next_scores[j], scores[j + 1])
+      if pair_score(booked[i], flown[j]) is some(score)
+          and score + next_scores[j + 1] >= scores[j] {
+        scores[j] = score + next_scores[j + 1]
+      } else {
+        moves[i][j] = if next_scores[j] >= scores[j + 1] { :skip_booked } else { :skip_flown }
       }
     }
   }
 
-  best
+  moves
 }
 
 // Returns the meetings in order. One that both journeys reach and then leave is listed twice.
 pub fn meetings(booked_legs: [RatedLeg], flown_legs: [RatedLeg]) -> List<Meeting> {
   booked = events(booked_legs)
   flown = events(flown_legs)
-  best = best_scores(booked, flown)
+  moves = best_moves(booked, flown)
 
   var found = List<Meeting>(), i = 0, j = 0
   while i < booked.size and j < flown.size {
-    if pair_score(booked[i], flown[j]) is some(score) and best[i][j] == score + best[i + 1][j + 1] {
-      i += 1
-      j += 1
-      found.push(Meeting { booked: i / 2, flown: j / 2 })  // A leg is two events.
-    } else if best[i][j] == best[i + 1][j] {
-      i += 1
-    } else {
-      j += 1
+    match moves[i][j] {
+      :skip_booked => i += 1
+      :skip_flown => j += 1
+      :pair => {
+        i += 1
+        j += 1
+        found.push(Meeting { booked: i / 2, flown: j / 2 })  // A leg is two events.
+      }
     }
   }
 
