@@ -14,23 +14,23 @@ pub spec fn miles_owed(legs: [RatedBooking]) -> Int {
 fn is_guaranteed(booked: [RatedBooking]) -> Bool { booked.any(leg => leg.changed_by != :passenger) }
 
 // `miles` is all that the match earns, with its top-up.
-pub data Credit { legs: Match, top_up: Int, miles: Int }
+pub type Credit { pub readonly legs: Match, pub readonly top_up: Int, pub readonly miles: Int }
+  claim @top_up >= 0 and @miles == miles_flown(@legs.flown) + @top_up
+
+  // **Forced changes.** They never earn less than the booked legs that they cover.
+  claim if @legs.booked.any(leg => leg.changed_by == :airline) {
+    @miles >= miles_booked(@legs.booked)
+  }
+
+  // **Chosen changes** earn just what was flown.
+  claim if @legs.booked.all(leg => leg.changed_by == :passenger) { @top_up == 0 }
+
+  // **Bonuses never earn further bonuses.** A top-up makes up the booked miles, and no more.
+  claim @top_up == 0 or @miles == miles_booked(@legs.booked)
 
 fn credit(legs: Match) -> Credit {
   claim result.legs == legs
-  claim result.top_up >= 0 and result.miles == miles_flown(legs.flown) + result.top_up
-
-  // **Forced changes.** They never earn less than the booked legs that they cover.
-  claim if legs.booked.any(leg => leg.changed_by == :airline) {
-    result.miles >= miles_booked(legs.booked)
-  }
-
   claim result.miles >= miles_owed(legs.booked)
-
-  // **Bonuses never earn further bonuses.** A top-up makes up the booked miles, and no more.
-  claim result.top_up == 0 or result.miles == miles_booked(legs.booked)
-
-  claim if legs.booked.all(leg => leg.changed_by == :passenger) { result.top_up == 0 }
   claim if is_as_booked(legs.booked, legs.flown) { result.top_up == 0 }
 
   flown = legs.flown.sum(leg => leg.miles())

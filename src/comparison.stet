@@ -17,6 +17,13 @@ pub fn compare(trip: Trip, charts: [Chart]) -> Comparison {
     result.award.credits.flat_map(each => each.legs.flown).map(each => each.leg) == trip.flown
   }
 
+  claim if succeeds {
+    spec covered = result.award.credits.flat_map(each => each.legs.booked)
+    covered.size == trip.booked.size and every at, booking in trip.booked {
+      covered[at].rated.leg == booking.leg.value and covered[at].changed_by == booking.changed_by
+    }
+  }
+
   // The awards differ by the top-ups alone, so the new one is never the smaller.
   claim if succeeds {
     result.award.miles == result.old_miles + result.award.credits.sum(each => each.top_up)
