@@ -6,7 +6,8 @@
   program knows nothing of refunds: leave such a leg out of the booking.
 - **What if one replacement covers a leg that the airline changed and one that the passenger
   changed?** Its flights can't be shared out between the two, so all of it counts as forced.
-  Otherwise the passenger's own flights could use up what the airline owes.
+  Otherwise the passenger's own flights could use up what the airline owes. This is the one
+  exception to rule 6.
 - **Is the guarantee for each change, or for the trip as a whole?** For each change, which gives
   both. A detour on the way out doesn't pay for a downgrade on the way home.
 
@@ -17,3 +18,22 @@
 4. If I flew what I booked, I get exactly the old award.
 5. The new award is never less than the old one.
 6. Changes that I chose myself earn just what I flew.
+
+## Other rules
+- A booked leg is valued by the chart for its booked date, and a flown leg by the one for its flown
+  date. So a forced delay into a worse chart is topped up.
+- A forced upgrade or detour keeps all that it earns.
+- A carrier with no chart on that date earns nothing, and the report says "no chart". A cabin at 0%
+  earns nothing either, not even the minimum.
+- Half a mile rounds up, in the base and in each bonus. The minimum is base miles, so it earns bonuses.
+- A member has one status for the whole trip.
+- A flight is its date, carrier, number and origin. It can earn in only one of a member's trips,
+  whether it was flown or the airline took it away.
+- Within one trip, a route that's repeated on one day, with no return to its origin in between, is
+  refused as a codeshare that both partners reported. Across trips, flights are told apart by number.
+- Dates are local, so a leg may be dated one day before an earlier one, for the date line.
+- Also refused: a leg that lands where it took off, flights that were booked in one order and flown
+  in another, two charts for one carrier and date, an unknown airport or JSON name, and the year 0.
+- One bad trip refuses the whole file, and no report is printed.
+- In the totals, a replacement with several changes counts under the first of: another airline, a
+  rerouting, a cabin change.

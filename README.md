@@ -1,4 +1,90 @@
 # Miles for Disrupted Trips
 
-Rewrites a frequent flyer calculation so that it matches flown legs with booked ones. The older
-calculation is legacy/mileage.py.
+Passengers lose miles when an airline reroutes them onto a shorter path or a partner's plane,
+because the older calculation, legacy/mileage.py, credits only what was flown. This command keeps
+that Python module's distances and replaces its crediting. It lines the flown legs up with the
+booked ones, tops up whatever the airline's changes cost, and prints both awards.
+
+## Run it
+Building needs Python 3.11 or later and a C compiler. Keep tmp/main.foreign beside the program.
+
+    stet build
+    tmp/main samples/charts.json samples/trips.json
+
+The airlines and trips in samples/ are made up. Here is one trip from
+[the report](samples/report.txt), which ends with totals for each kind of change:
+
+```
+A storm in Miami (member M1002, silver)
+            Date        Flight  Route    Cabin    Distance   Base  +Cabin  +Status  Miles
+  rerouted, by the airline:
+    booked  2026-03-02  ZA 210  JFK-MIA  economy     1,092  1,092       0      273  1,365
+    booked  2026-03-02  ZA 415  MIA-LAX  economy     2,338  2,338       0      585  2,923
+    flown   2026-03-02  ZA 21   JFK-LAX  economy     2,469  2,469       0      617  3,086
+    top-up                                                                          1,202
+  as booked:
+    flown   2026-03-09  ZA 22   LAX-JFK  economy     2,469  2,469       0      617  3,086
+  Old award 6,172, new award 7,374
+```
+
+It exits with 1 for bad data, 2 for a wrong command line or a file that it can't read, 3 if output
+was lost, and 4 if Stet and Python disagree about what the flown legs earn.
+
+## The two files
+**Charts** is a list of earning charts. Each lasts until its carrier's next one starts.
+
+```json
+[{"carrier": "ZA", "since": "2026-01-01", "minimum": 500,
+  "cabins": {"economy": 100, "premium": 110, "business": 150, "first": 200},
+  "statuses": {"silver": 25, "gold": 50, "platinum": 100}}]
+```
+
+A leg's base miles are its cabin's percent of the distance, up to 100%, or the minimum if that's
+more. A cabin's percent above 100 is a bonus, and so is the status's percent. Both are taken of the
+base alone. The minimum and the statuses are 0 if they're left out.
+
+**Trips** is a list of trips, with their legs in order. A status is basic, silver, gold or platinum.
+A booked leg that wasn't flown exactly as booked needs `changed_by`: airline or passenger. The known
+airports are listed in legacy/mileage.py.
+
+```json
+[{"name": "Downgraded", "member": "M1", "status": "gold",
+  "booked": [{"date": "2026-03-01", "carrier": "ZA", "number": 1, "from": "JFK", "to": "LAX",
+              "cabin": "business", "changed_by": "airline"}],
+  "flown": [{"date": "2026-03-01", "carrier": "ZA", "number": 1, "from": "JFK", "to": "LAX",
+             "cabin": "economy"}]}]
+```
+
+A booked flight that was flown covers itself. The legs between such flights are split wherever both
+journeys reach or leave the same city, preferring close dates, and each piece is one replacement.
+
+## What's proved
+These hold for any trip, given what each of its legs earns:
+- A replacement that the airline forced earns at least what its booked legs would have. A trip earns
+  at least what all its booked legs would have, apart from those that the passenger changed.
+- A replacement for legs that the passenger alone changed earns just what was flown.
+- Each flown leg is credited exactly once, and each booked leg is covered exactly once. Trips that
+  pass the input checks never have one member flying the same flight twice.
+- A top-up makes up the booked miles and no more, so it earns no bonus.
+- An undisrupted trip earns just what was flown, as long as Python gives the same answers about a
+  leg both times that it's asked.
+
+For one leg, it's proved that the chart is its carrier's latest by that date, that the base has no
+bonus in it and meets the minimum unless the cabin earns nothing, and that each bonus is a rounded
+percent of the base alone.
+
+## What's checked as it runs
+For every trip, the flown legs have to earn in Stet exactly what the Python module awards, or no
+report is printed. That's why an undisrupted trip gets exactly the old award, and why the new award
+is never the smaller.
+
+## What's only tested
+- The Python module and its distances.
+- Passing a leg's chart, cabin and status to the proved arithmetic, and adding up its parts.
+  Generated charts are compared with Python.
+- Which booked legs a replacement covers. That's a best guess, which is compared with generated
+  tours whose replacements are known. The rules above hold however the legs are lined up.
+- Reading the files, the other input checks, such as the one for codeshares, and the report.
+
+200,000 trips (160 MB) took 16 seconds and 1.3 GB. Lining up one trip is quadratic in its changed
+legs: 10,000 booked and 5,000 flown took a second and 225 MB.
