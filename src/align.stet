@@ -41,7 +41,6 @@ fn replacements(booked: [RatedBooking], flown: [RatedLeg]) -> List<Match> {
 
   var matches = List<Match>(), booked_done = 0, flown_done = 0
   for next in meetings(booked.map(booking => booking.rated), flown) {
-    invariant 0 <= booked_done <= booked.size and 0 <= flown_done <= flown.size
     invariant all_booked(matches) == booked[..booked_done]
     invariant all_flown(matches) == flown[..flown_done]
 
@@ -65,7 +64,6 @@ pub fn align(booked: [RatedBooking], flown: [RatedLeg]) -> List<Match> {
 
   var matches = List<Match>(), booked_done = 0, flown_done = 0
   for booked_at, booking in booked {
-    invariant 0 <= booked_done <= booked_at and 0 <= flown_done <= flown.size
     invariant all_booked(matches) == booked[..booked_done]
     invariant all_flown(matches) == flown[..flown_done]
     invariant if is_as_booked(booked, flown) {

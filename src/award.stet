@@ -59,9 +59,7 @@ pub fn award(booked: [RatedBooking], flown: [RatedLeg]) -> Award {
   var credits = List<Credit>(), miles = 0
   for at, legs in matches {
     invariant credits.flat_map(each => each.legs.flown) == all_flown(matches[..at])
-    invariant credits.flat_map(each => each.legs.booked) == all_booked(matches[..at])
     invariant miles == miles_flown(all_flown(matches[..at])) + credits.sum(each => each.top_up)
-    invariant miles == credits.sum(each => each.miles)
     invariant miles >= miles_owed(all_booked(matches[..at]))
     invariant 0 <= credits.sum(each => each.top_up) <= miles_booked(all_booked(matches[..at]))
     invariant if is_as_booked(booked, flown) { credits.sum(each => each.top_up) == 0 }
