@@ -1,7 +1,7 @@
 // Refuses records that can't be right, or that would credit a flight twice.
 import time
 import ./charts { Chart }
-import ./legs { Airport, Flight, Leg }
+import ./legs { Airport, Date, Flight, Leg }
 import ./trips { Member, Trip }
 
 pub data RepeatedChart { chart: Chart }
@@ -41,33 +41,71 @@ pub fn check_charts(charts: [Chart]) {
   }
 }
 
+// An earlier leg has this one's date and route, and the journey hasn't been back to its origin.
+spec fn is_codeshare(earlier: [Leg], leg: Leg) -> Bool {
+  any at, twin in earlier {
+    twin.date == leg.date
+      and twin.origin == leg.origin
+      and twin.destination == leg.destination
+      and every later in at + 1..earlier.size { earlier[later].destination != leg.origin }
+  }
+}
+
+spec fn has_codeshare(journey: [Leg]) -> Bool {
+  any at, leg in journey { is_codeshare(journey[..at], leg) }
+}
+
+data DatedRoute { date: Date, origin: Airport, destination: Airport }
+
+fn dated_route(leg: Leg) -> DatedRoute {
+  DatedRoute { date: leg.date, origin: leg.origin, destination: leg.destination }
+}
+
+fn first_codeshare(journey: [Leg]) -> Size? {
+  claim (result is not none) == has_codeshare(journey)
+
+  // These say where the latest leg is, on each route and into each airport.
+  var departures = Map<DatedRoute, Size>(), arrivals = Map<Airport, Size>()
+  for at, leg in journey {
+    invariant every route, i in departures { i < at and dated_route(journey[i]) == route }
+    invariant every airport, i in arrivals { i < at and journey[i].destination == airport }
+    invariant every i in 0..at { (departures.get(dated_route(journey[i])) else -1) >= i }
+    invariant every i in 0..at { (arrivals.get(journey[i].destination) else -1) >= i }
+    invariant every i in 0..at { not is_codeshare(journey[..i], journey[i]) }
+
+    if departures.get(dated_route(leg)) is some(left) {
+      has_returned = arrivals.get(leg.origin) is some(back) and back > left
+      if not has_returned { return at }
+    }
+
+    departures[dated_route(leg)] = at
+    arrivals[leg.destination] = at
+  }
+
+  none
+}
+
 // Checks a trip's booked legs, or its flown ones.
 fn check_journey(trip: Str, journey: [Leg]) {
-  claim if succeeds { journey.all_distinct(leg => leg.flight()) }
+  claim if succeeds {
+    journey.all_distinct(leg => leg.flight()) and not has_codeshare(journey)
+  }
 
   if first_repeat(journey, leg => leg.flight()) is some(at) {
     fail BadLeg { trip, leg: journey[at], fault: :repeated }
   }
 
   var latest = journey.first()?.date else return
-
-  // These are the airports that were left, and not returned to.
-  var departures = Map<Airport, Leg>()
   for leg in journey {
     if leg.origin == leg.destination { fail BadLeg { trip, leg, fault: :goes_nowhere } }
 
     // Dates are local, so crossing the date line can take them back a day.
     if time.days_between(leg.date, latest) > 1 { fail BadLeg { trip, leg, fault: :out_of_order } }
     if leg.date > latest { latest = leg.date }
+  }
 
-    if departures.get(leg.origin) is some(earlier)
-        and earlier.date == leg.date
-        and earlier.destination == leg.destination {
-      fail BadLeg { trip, leg, fault: :codeshare }
-    }
-
-    departures[leg.origin] = leg
-    _ = departures.swap_remove(leg.destination)
+  if first_codeshare(journey) is some(at) {
+    fail BadLeg { trip, leg: journey[at], fault: :codeshare }
   }
 }
 

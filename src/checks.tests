@@ -20,6 +20,15 @@ test "a leg that both partners report is refused, but a shuttle can be flown twi
   expect fault("", "1 ZA1 JFK-BOS, 1 ZA2 BOS-JFK, 1 ZA3 JFK-BOS") is none
 }
 
+test "other departures in between don't hide a leg that both partners report" {
+  expect fault("", "1 ZA1 JFK-LHR, 1 ZA2 JFK-BOS, 1 ZB9 JFK-LHR") == :codeshare
+  expect fault("", "2 ZA1 JFK-LHR, 1 ZA2 JFK-LHR, 2 ZB9 JFK-LHR") == :codeshare
+  expect fault("", "1 ZA1 JFK-LHR, 1 ZA2 JFK-BOS, 1 ZA3 BOS-JFK, 1 ZB9 JFK-LHR") is none
+
+  booked = "1 ZA1 JFK-LHR / airline, 1 ZA2 JFK-BOS / airline, 1 ZB9 JFK-LHR / airline"
+  expect fault(booked, "") == :codeshare
+}
+
 test "a flight earns in only one of a member's trips" {
   flown = trip("", "1 ZA1 JFK-LAX")
   canceled = trip("1 ZA1 JFK-LAX / airline", "")
