@@ -2,6 +2,7 @@
 import ./charts { Chart, Percent, Status, chart_in_force }
 import ./legacy { Distance, Legacy }
 import ./legs { Airport, Leg }
+import ./worth { worth }
 
 pub data Earning { base: u16, cabin_bonus: u32, status_bonus: u32 }
 
@@ -62,8 +63,23 @@ pub data UnknownAirport { airport: Airport }
 
 fn city_of(airport: Airport) -> Text { Legacy.city(airport) else fail UnknownAirport { airport } }
 
+// The distance is one that Python gave for this leg's own route.
+pub spec fn was_measured(rated: RatedLeg) -> Bool {
+  any Legacy.distance(origin, destination) returned distance {
+    origin == rated.leg.origin
+      and destination == rated.leg.destination
+      and distance == rated.distance
+  }
+}
+
+pub spec fn earns_its_worth(rated: RatedLeg, status: Status, charts: [Chart]) -> Bool {
+  rated.miles() == worth(rated.leg, rated.distance, status, charts)
+}
+
 pub fn rate(leg: Leg, status: Status, charts: [Chart]) -> RatedLeg {
-  claim if succeeds { result.leg == leg }
+  claim fails == Legacy.city returned none
+  claim if succeeds { result.leg == leg and was_measured(result) }
+  claim if succeeds { earns_its_worth(result, status, charts) }
 
   origin_city = city_of(leg.origin)
   destination_city = city_of(leg.destination)
