@@ -1,17 +1,41 @@
 // Works out both awards for a trip, and holds the rewrite to the older module's answer.
 import ./align { RatedBooking }
-import ./award { Award, award }
+import ./award { Award, award, miles_owed }
 import ./charts { Chart }
-import ./earning { rate }
+import ./earning { RatedLeg, earns_its_worth, rate, was_measured }
 import ./legacy { Legacy }
+import ./legs { Leg }
 import ./trips { Trip }
+import ./worth { worth }
 
 pub data Comparison { trip: Trip, old_miles: Size, award: Award }
 
 // The two calculations disagree about the flown legs, so one of them has a bug.
 pub data Mismatch { in_python: Int, in_stet: Int }
 
+// Python is asked about a leg just once, so one that was both booked and flown has one value.
+fn rate_legs(trip: Trip, charts: [Chart]) -> Map<Leg, RatedLeg> {
+  claim if succeeds {
+    every leg, rated in result {
+      rated.leg == leg and was_measured(rated) and earns_its_worth(rated, trip.status, charts)
+    }
+  }
+
+  var ratings = Map<Leg, RatedLeg>()
+  for leg in trip.flown + trip.booked_legs() {
+    invariant every known, rated in ratings {
+      rated.leg == known and was_measured(rated) and earns_its_worth(rated, trip.status, charts)
+    }
+
+    if not ratings.has(leg) { ratings[leg] = rate(leg, trip.status, charts) }
+  }
+
+  ratings
+}
+
 pub fn compare(trip: Trip, charts: [Chart]) -> Comparison {
+  claim if succeeds { result.trip == trip }
+
   // The legs that are credited are the trip's own.
   claim if succeeds {
     result.award.credits.flat_map(each => each.legs.flown).map(each => each.leg) == trip.flown
@@ -24,6 +48,41 @@ pub fn compare(trip: Trip, charts: [Chart]) -> Comparison {
     }
   }
 
+  // Every leg, booked or flown, is valued by its own route, date and cabin, and the member's
+  // status.
+  claim if succeeds {
+    every rated in result.award.credits.flat_map(each => each.legs.flown) {
+      was_measured(rated) and earns_its_worth(rated, trip.status, charts)
+    }
+  }
+
+  claim if succeeds {
+    every booking in result.award.credits.flat_map(each => each.legs.booked) {
+      was_measured(booking.rated) and earns_its_worth(booking.rated, trip.status, charts)
+    }
+  }
+
+  // **Forced changes.** The member gets all that the booking was worth, less what they changed.
+  claim if succeeds {
+    result.award.miles >= result.award.credits.flat_map(each => each.legs.booked).sum(booking => {
+      if booking.changed_by == :passenger {
+        0
+      } else {
+        worth(booking.rated.leg, booking.rated.distance, trip.status, charts)
+      }
+    })
+  }
+
+  // The old award is Python's answer for this trip.
+  claim if succeeds {
+    any Legacy.award(legs, status, given_charts) returned miles {
+      legs == trip.flown
+        and status == trip.status
+        and given_charts == charts
+        and miles == result.old_miles
+    }
+  }
+
   // The awards differ by the top-ups alone, so the new one is never the smaller.
   claim if succeeds {
     result.award.miles == result.old_miles + result.award.credits.sum(each => each.top_up)
@@ -31,9 +90,15 @@ pub fn compare(trip: Trip, charts: [Chart]) -> Comparison {
 
   claim if succeeds { result.award.miles >= result.old_miles }
 
-  flown = trip.flown.map(leg => rate(leg, trip.status, charts))
+  // **Undisrupted trips** get exactly the old award.
+  claim if succeeds and trip.booked.map(booking => booking.leg.value) == trip.flown {
+    result.award.miles == result.old_miles
+  }
+
+  ratings = rate_legs(trip, charts)
+  flown = trip.flown.map(leg => ratings[leg])
   booked = trip.booked.map(booking => RatedBooking {
-    rated: rate(booking.leg.value, trip.status, charts),
+    rated: ratings[booking.leg.value],
     changed_by: booking.changed_by,
   })
 
