@@ -36,6 +36,9 @@ fn first_repeat<T, K: Key + Copy>(items: [T], key: pure fn(T) -> K) -> Size? {
 }
 
 pub fn check_charts(charts: [Chart]) {
+  // With no ties, the chart in force doesn't depend on the order of the file.
+  claim succeeds == charts.all_distinct(chart => (chart.carrier, chart.since))
+
   if first_repeat(charts, chart => (chart.carrier, chart.since)) is some(at) {
     fail RepeatedChart { chart: charts[at] }
   }
@@ -85,18 +88,28 @@ fn first_codeshare(journey: [Leg]) -> Size? {
   none
 }
 
+pub spec fn is_possible(journey: [Leg]) -> Bool {
+  journey.all_distinct(leg => leg.flight())
+    and not has_codeshare(journey)
+    and journey.all(leg => leg.origin != leg.destination)
+    and every at, leg in journey {
+      every earlier in 0..at { time.days_between(leg.date, journey[earlier].date) <= 1 }
+    }
+}
+
 // Checks a trip's booked legs, or its flown ones.
 fn check_journey(trip: Str, journey: [Leg]) {
-  claim if succeeds {
-    journey.all_distinct(leg => leg.flight()) and not has_codeshare(journey)
-  }
+  claim succeeds == is_possible(journey)
 
   if first_repeat(journey, leg => leg.flight()) is some(at) {
     fail BadLeg { trip, leg: journey[at], fault: :repeated }
   }
 
   var latest = journey.first()?.date else return
-  for leg in journey {
+  for at, leg in journey {
+    invariant every i in 0..at { time.days_between(journey[i].date, latest) >= 0 }
+    invariant latest == journey[0].date or any i in 0..at { journey[i].date == latest }
+
     if leg.origin == leg.destination { fail BadLeg { trip, leg, fault: :goes_nowhere } }
 
     // Dates are local, so crossing the date line can take them back a day.
@@ -109,11 +122,44 @@ fn check_journey(trip: Str, journey: [Leg]) {
   }
 }
 
+// Each booked leg was flown as booked, or says who changed it.
+pub spec fn is_explained(trip: Trip) -> Bool {
+  every booking in trip.booked {
+    booking.changed_by is not none or trip.flown.has(booking.leg.value)
+  }
+}
+
+// The flights that were both booked and flown come in the same order in both lists.
+pub spec fn keeps_order(trip: Trip) -> Bool {
+  every later, booking in trip.booked {
+    every earlier in 0..later {
+      every x in 0..trip.flown.size {
+        every y in 0..trip.flown.size {
+          if trip.flown[x].flight() == trip.booked[earlier].leg.value.flight()
+              and trip.flown[y].flight() == booking.leg.value.flight() {
+            x <= y
+          }
+        }
+      }
+    }
+  }
+}
+
 // Guessing who made a change would either withhold miles that are owed, or reward a no-show.
 fn check_changes(trip: Trip) {
+  proved require trip.flown.all_distinct(leg => leg.flight())
+  claim succeeds == (is_explained(trip) and keeps_order(trip))
+
   positions = trip.flown_positions()
   var previous = -1
-  for booking in trip.booked {
+  for done, booking in trip.booked {
+    invariant every i in 0..done {
+      (positions.get(trip.booked[i].leg.value.flight()) else -1) <= previous
+    }
+
+    invariant previous == -1
+      or any i in 0..done { positions.get(trip.booked[i].leg.value.flight()) == previous }
+
     leg = booking.leg.value
     var is_as_booked = false
     if positions.get(leg.flight()) is some(at) {
@@ -137,6 +183,21 @@ fn taken_away(trip: Trip) -> List<Leg> {
     .filter(leg => not positions.has(leg.flight()))
 }
 
+pub spec fn is_sound(trip: Trip) -> Bool {
+  is_possible(trip.booked.map(booking => booking.leg.value))
+    and is_possible(trip.flown)
+    and is_explained(trip)
+    and keeps_order(trip)
+}
+
+fn check_trip(trip: Trip) {
+  claim succeeds == is_sound(trip)
+
+  check_journey(trip.name, trip.booked_legs())
+  check_journey(trip.name, trip.flown)
+  check_changes(trip)
+}
+
 spec fn share_a_flight(a: Trip, b: Trip) -> Bool {
   a.member == b.member and any x in a.flown {
     any y in b.flown { x.flight() == y.flight() }
@@ -144,6 +205,8 @@ spec fn share_a_flight(a: Trip, b: Trip) -> Bool {
 }
 
 pub fn check_trips(trips: [Trip]) {
+  claim if succeeds { trips.all(trip => is_sound(trip)) }
+
   // **Credited once.** No member has the same flight twice, in one trip or in two.
   claim if succeeds {
     every trip in trips { trip.flown.all_distinct(leg => leg.flight()) }
@@ -161,9 +224,7 @@ pub fn check_trips(trips: [Trip]) {
       every leg in earlier.flown { credited.has((earlier.member, leg.flight())) }
     }
 
-    check_journey(trip.name, trip.booked_legs())
-    check_journey(trip.name, trip.flown)
-    check_changes(trip)
+    check_trip(trip)
 
     earning = trip.flown + taken_away(trip)
     if earning.first_where(leg => credited.has((trip.member, leg.flight()))) is some(leg) {

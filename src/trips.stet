@@ -28,6 +28,9 @@ pub fn Trip.booked_legs(self) -> List<Leg> { @booked.map(booking => booking.leg.
 
 // Says where each flight is among the flown legs.
 pub fn Trip.flown_positions(self) -> Map<Flight, Size> {
+  claim every flight, at in result { at < @flown.size and @flown[at].flight() == flight }
+  claim every leg in @flown { result.has(leg.flight()) }
+
   var positions = Map<Flight, Size>()
   for at, leg in @flown { positions[leg.flight()] = at }
   positions
