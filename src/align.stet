@@ -20,6 +20,29 @@ fn is_same_flight(a: RatedLeg, b: RatedLeg) -> Bool {
   a.leg.flight() == b.leg.flight() and a.leg.destination == b.leg.destination
 }
 
+// Each booked leg that nobody changed was flown, and no two flights have swapped places.
+pub spec fn is_in_step(booked: [RatedBooking], flown: [RatedLeg]) -> Bool {
+  flown.all_distinct(rated => rated.leg.flight())
+    and booked.all_distinct(booking => booking.rated.leg.flight())
+    and booked.all(booking => booking.changed_by is not none or flown.has(booking.rated))
+    and every later in 0..booked.size {
+      every earlier in 0..later {
+        every x in 0..flown.size {
+          every y in 0..x {
+            flown[x].leg.flight() != booked[earlier].rated.leg.flight()
+              or flown[y].leg.flight() != booked[later].rated.leg.flight()
+          }
+        }
+      }
+    }
+}
+
+// Either the match was flown as booked, or someone changed each of its booked legs.
+pub spec fn is_kept_or_changed(legs: Match) -> Bool {
+  is_as_booked(legs.booked, legs.flown)
+    or legs.booked.all(booking => booking.changed_by is not none)
+}
+
 // Matches the legs between two meetings. Booked legs that nothing replaced stand alone, so that one
 // which the passenger skipped gets no guarantee from one which the airline canceled.
 fn between_meetings(booked: [RatedBooking], flown: [RatedLeg]) -> List<Match> {
@@ -36,6 +59,9 @@ fn between_meetings(booked: [RatedBooking], flown: [RatedLeg]) -> List<Match> {
 fn replacements(booked: [RatedBooking], flown: [RatedLeg]) -> List<Match> {
   claim all_booked(result) == booked and all_flown(result) == flown
   claim if booked.is_empty() and flown.is_empty() { result.is_empty() }
+  claim if booked.all(booking => booking.changed_by is not none) {
+    result.all(each => is_kept_or_changed(each))
+  }
 
   if booked.is_empty() or flown.is_empty() { return between_meetings(booked, flown) }
 
@@ -43,6 +69,9 @@ fn replacements(booked: [RatedBooking], flown: [RatedLeg]) -> List<Match> {
   for next in meetings(booked.map(booking => booking.rated), flown) {
     invariant all_booked(matches) == booked[..booked_done]
     invariant all_flown(matches) == flown[..flown_done]
+    invariant if booked.all(booking => booking.changed_by is not none) {
+      matches.all(each => is_kept_or_changed(each))
+    }
 
     matches.append(
       between_meetings(booked[booked_done..next.booked], flown[flown_done..next.flown])
@@ -62,6 +91,9 @@ pub fn align(booked: [RatedBooking], flown: [RatedLeg]) -> List<Match> {
   // In an undisrupted trip, each leg covers itself.
   claim if is_as_booked(booked, flown) { result.all(each => is_as_booked(each.booked, each.flown)) }
 
+  // A leg that nobody changed is never swept into a replacement, which its guarantee would top up.
+  claim if is_in_step(booked, flown) { result.all(each => is_kept_or_changed(each)) }
+
   var matches = List<Match>(), booked_done = 0, flown_done = 0
   for booked_at, booking in booked {
     invariant all_booked(matches) == booked[..booked_done]
@@ -71,6 +103,15 @@ pub fn align(booked: [RatedBooking], flown: [RatedLeg]) -> List<Match> {
         and flown_done == booked_at
         and matches.all(each => is_as_booked(each.booked, each.flown))
     }
+
+    invariant flown_done == 0
+      or (booked_done > 0
+        and flown[flown_done - 1].leg.flight() == booked[booked_done - 1].rated.leg.flight())
+    invariant if is_in_step(booked, flown) {
+      every at in booked_done..booked_at { booked[at].changed_by is not none }
+    }
+
+    invariant if is_in_step(booked, flown) { matches.all(each => is_kept_or_changed(each)) }
 
     skipped =
       flown[flown_done..].find_where(leg => is_same_flight(leg, booking.rated)) else continue

@@ -1,5 +1,5 @@
 // The new award: what was flown, plus a top-up wherever the airline's change would have cost miles.
-import ./align { Match, RatedBooking, align, all_booked, all_flown, is_as_booked }
+import ./align { Match, RatedBooking, align, all_booked, all_flown, is_as_booked, is_in_step }
 import ./earning { RatedLeg }
 
 pub spec fn miles_flown(legs: [RatedLeg]) -> Int { legs.sum(leg => leg.miles()) }
@@ -28,6 +28,11 @@ pub type Credit { pub readonly legs: Match, pub readonly top_up: Int, pub readon
   // **Bonuses never earn further bonuses.** A top-up makes up the booked miles, and no more.
   claim @top_up == 0 or @miles == miles_booked(@legs.booked)
 
+// Only a change by the airline is topped up.
+pub spec fn is_topped_up_only_if_forced(credit: Credit) -> Bool {
+  credit.top_up == 0 or credit.legs.booked.any(leg => leg.changed_by == :airline)
+}
+
 fn credit(legs: Match) -> Credit {
   claim result.legs == legs
   claim result.miles >= miles_owed(legs.booked)
@@ -55,6 +60,11 @@ pub fn award(booked: [RatedBooking], flown: [RatedLeg]) -> Award {
   // **Undisrupted trips** earn just what was flown.
   claim if is_as_booked(booked, flown) { result.miles == miles_flown(flown) }
 
+  // **Chosen changes** earn just what was flown, unless they share a match with a forced one.
+  claim if is_in_step(booked, flown) {
+    result.credits.all(each => is_topped_up_only_if_forced(each))
+  }
+
   matches = align(booked, flown)
   var credits = List<Credit>(), miles = 0
   for at, legs in matches {
@@ -63,6 +73,9 @@ pub fn award(booked: [RatedBooking], flown: [RatedLeg]) -> Award {
     invariant miles >= miles_owed(all_booked(matches[..at]))
     invariant 0 <= credits.sum(each => each.top_up) <= miles_booked(all_booked(matches[..at]))
     invariant if is_as_booked(booked, flown) { credits.sum(each => each.top_up) == 0 }
+    invariant if is_in_step(booked, flown) {
+      credits.all(each => is_topped_up_only_if_forced(each))
+    }
 
     earned = credit(legs)
     miles += earned.miles

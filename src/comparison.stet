@@ -1,7 +1,8 @@
 // Works out both awards for a trip, and holds the rewrite to the older module's answer.
-import ./align { RatedBooking }
-import ./award { Award, award, miles_owed }
+import ./align { RatedBooking, is_in_step }
+import ./award { Award, award, is_topped_up_only_if_forced }
 import ./charts { Chart }
+import ./checks { is_sound }
 import ./earning { RatedLeg, earns_its_worth, rate, was_measured }
 import ./legacy { Legacy }
 import ./legs { Leg }
@@ -95,12 +96,26 @@ pub fn compare(trip: Trip, charts: [Chart]) -> Comparison {
     result.award.miles == result.old_miles
   }
 
+  // **Chosen changes** earn just what was flown. If the airline changed nothing, that's the old
+  // award.
+  claim if succeeds and is_sound(trip) {
+    result.award.credits.all(each => is_topped_up_only_if_forced(each))
+  }
+
+  claim if succeeds
+      and is_sound(trip)
+      and trip.booked.all(booking => booking.changed_by != :airline) {
+    result.award.miles == result.old_miles
+  }
+
   ratings = rate_legs(trip, charts)
   flown = trip.flown.map(leg => ratings[leg])
   booked = trip.booked.map(booking => RatedBooking {
     rated: ratings[booking.leg.value],
     changed_by: booking.changed_by,
   })
+
+  prove if is_sound(trip) { is_in_step(booked, flown) }
 
   in_python = Legacy.award(trip.flown, trip.status, charts)
   in_stet = flown.sum(leg => leg.miles())
