@@ -28,7 +28,7 @@
 - Half a mile rounds up, in the base and in each bonus. The minimum is base miles, so it earns bonuses.
 - A member has one status for the whole trip.
 - A flight is its date, carrier, number and origin. It can earn in only one of a member's trips,
-  whether it was flown or the airline took it away.
+  whether it was flown, the airline took it away, or a top-up pays for it.
 - Within one trip, a route that's repeated on one day, with no return to its origin in between, is
   refused as a codeshare that both partners reported. Across trips, flights are told apart by number.
 - Dates are local, so a leg may be dated one day before an earlier one, for the date line.

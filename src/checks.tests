@@ -1,11 +1,9 @@
 import ./helpers { trip }
 
-fn fault_in(trips: [Trip]) -> Fault? {
-  check_trips(trips) catch e { return e.fault }
+fn fault(booked: Str, flown: Str) -> Fault? {
+  check_trips([trip(booked, flown)]) catch e { return e.fault }
   none
 }
-
-fn fault(booked: Str, flown: Str) -> Fault? { fault_in([trip(booked, flown)]) }
 
 test "a flight can't be listed twice, even in another cabin" {
   expect fault("", "1 ZA1 JFK-LAX, 1 ZA2 LAX-JFK, 1 ZA1 JFK-LAX first") == :repeated
@@ -27,16 +25,6 @@ test "other departures in between don't hide a leg that both partners report" {
 
   booked = "1 ZA1 JFK-LHR / airline, 1 ZA2 JFK-BOS / airline, 1 ZB9 JFK-LHR / airline"
   expect fault(booked, "") == :codeshare
-}
-
-test "a flight earns in only one of a member's trips" {
-  flown = trip("", "1 ZA1 JFK-LAX")
-  canceled = trip("1 ZA1 JFK-LAX / airline", "")
-  expect fault_in([flown, flown]) == :other_trip
-  expect fault_in([canceled, flown]) == :other_trip
-  expect fault_in([canceled, canceled]) == :other_trip
-  expect fault_in([flown, Trip { ..flown, member: "M2" }]) is none
-  expect fault_in([trip("1 ZA1 JFK-LAX / passenger", ""), flown]) is none
 }
 
 test "dates go back only as far as the date line takes them" {

@@ -9,6 +9,7 @@ import ./charts { Chart }
 import ./checks
 import ./comparison { Comparison }
 import ./earning
+import ./overlaps
 import ./report
 import ./trips { Trip }
 
@@ -55,6 +56,10 @@ fn compare(trip: Trip, all_charts: [Chart]) -> Comparison {
   }
 }
 
+fn bad_leg(file: cli.File, bad: checks.BadLeg) -> Failure {
+  Failure { cause: :bad_data, message: "{file.text()}: {bad.trip}: {bad.leg} {bad.fault.message}" }
+}
+
 fn run(options: Options) {
   all_charts = read_list<Chart>(options.charts)
   checks.check_charts(all_charts) catch e {
@@ -63,13 +68,12 @@ fn run(options: Options) {
   }
 
   all_trips = read_list<Trip>(options.trips)
-  checks.check_trips(all_trips) catch e {
-    message = "{options.trips.text()}: {e.trip}: {e.leg} {e.fault.message}"
-    fail Failure { cause: :bad_data, message }
-  }
+  checks.check_trips(all_trips) catch e { fail bad_leg(options.trips, e) }
 
   // Every trip is worked out first, so that a bad one leaves no partial report.
   comparisons = all_trips.map(trip => compare(trip, all_charts))
+  overlaps.check_overlaps(comparisons) catch e { fail bad_leg(options.trips, e) }
+
   io.with_stdout(add => {
     for compared in comparisons { add(report.trip_report(compared)) }
     add(report.summary(comparisons))

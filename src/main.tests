@@ -84,6 +84,13 @@ test "a refusal names the trip and the leg" with scenarios {
   expect_refusal(one_chart, one_trip.replace(`, "changed_by": "airline"`, ""), message)
 }
 
+test "a trip that's listed twice is refused" with scenarios {
+  entry = one_trip[1..one_trip.size - 1]
+  message =
+    "trips: Again: 2026-03-01 ZA 1 JFK-LAX also earns miles in another of this member's trips"
+  expect_refusal(one_chart, "[{entry}, {entry.replace("Home", "Again")}]", message)
+}
+
 test "an unknown airport is refused" with scenarios {
   expect_refusal(one_chart, one_trip.replace("LAX", "QQQ"), "Home: QQQ isn't a known airport")
 }

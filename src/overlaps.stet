@@ -1,0 +1,77 @@
+// Refuses a flight that would earn miles in two of one member's trips.
+//
+// This comes after the awards, since only they show which booked legs a top-up pays for.
+import ./checks { BadLeg }
+import ./comparison { Comparison }
+import ./legs { Flight, Leg }
+import ./trips { Member }
+
+// The flight was flown on this trip, or the airline took it away, or a top-up pays for it.
+spec fn earns_in(compared: Comparison, flight: Flight) -> Bool {
+  compared.trip.flown.any(leg => leg.flight() == flight)
+    or compared.trip.booked.any(booking => {
+      booking.changed_by == :airline and booking.leg.value.flight() == flight
+    })
+    or compared.award.credits.any(credit => {
+      credit.top_up > 0 and credit.legs.booked.any(booking => booking.rated.leg.flight() == flight)
+    })
+}
+
+spec fn share_a_flight(a: Comparison, b: Comparison) -> Bool {
+  a.trip.member == b.trip.member
+    and any flight: Flight { earns_in(a, flight) and earns_in(b, flight) }
+}
+
+pub spec fn has_overlap(comparisons: [Comparison]) -> Bool {
+  any i in 0..comparisons.size {
+    any j in 0..i { share_a_flight(comparisons[i], comparisons[j]) }
+  }
+}
+
+// A top-up can pay for a leg that the passenger changed, if it shares a replacement with a forced
+// one.
+fn earning_legs(compared: Comparison) -> List<Leg> {
+  claim every leg in result { earns_in(compared, leg.flight()) }
+  claim every flight: Flight {
+    if earns_in(compared, flight) { result.any(leg => leg.flight() == flight) }
+  }
+
+  taken_away = compared.trip.booked
+    .filter(booking => booking.changed_by == :airline)
+    .map(booking => booking.leg.value)
+  topped_up = compared.award.credits
+    .filter(credit => credit.top_up > 0)
+    .flat_map(credit => credit.legs.booked)
+    .map(booking => booking.rated.leg)
+  compared.trip.flown + taken_away + topped_up
+}
+
+pub fn check_overlaps(comparisons: [Comparison]) {
+  // **Credited once.** A flight earns in only one of a member's trips.
+  claim fails == has_overlap(comparisons)
+
+  var credited = Set<(Member, Flight)>()
+  for at, compared in comparisons {
+    invariant every j in 0..at {
+      every flight: Flight {
+        if earns_in(comparisons[j], flight) { credited.has((comparisons[j].trip.member, flight)) }
+      }
+    }
+
+    invariant every key in credited {
+      any j in 0..at {
+        comparisons[j].trip.member == key.0 and earns_in(comparisons[j], key.1)
+      }
+    }
+
+    invariant not has_overlap(comparisons[..at])
+
+    trip = compared.trip
+    earning = earning_legs(compared)
+    if earning.first_where(leg => credited.has((trip.member, leg.flight()))) is some(leg) {
+      fail BadLeg { trip: trip.name, leg, fault: :other_trip }
+    }
+
+    credited.extend(earning.map(leg => (trip.member, leg.flight())))
+  }
+}

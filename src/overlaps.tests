@@ -1,0 +1,44 @@
+import ./checks { Fault }
+import ./comparison { compare }
+import ./helpers { test_charts, trip }
+import ./trips { Trip }
+
+fn fault_in(trips: [Trip]) -> Fault? {
+  comparisons = trips.map(each => compare(each, test_charts()))
+  check_overlaps(comparisons) catch e { return e.fault }
+  none
+}
+
+test "a flight earns in only one of a member's trips" {
+  flown = trip("", "1 ZA1 JFK-LAX")
+  canceled = trip("1 ZA1 JFK-LAX / airline", "")
+  expect fault_in([flown, flown]) == :other_trip
+  expect fault_in([canceled, flown]) == :other_trip
+  expect fault_in([flown, canceled]) == :other_trip
+  expect fault_in([canceled, canceled]) == :other_trip
+  expect fault_in([flown, Trip { ..flown, member: "M2" }]) is none
+  expect fault_in([trip("1 ZA1 JFK-LAX / passenger", ""), flown]) is none
+}
+
+test "a flight is its date, carrier, number and origin" {
+  flown = trip("", "1 ZA1 JFK-LAX")
+  for same in ["1 ZA1 JFK-SFO", "1 ZA1 JFK-LAX first"] {
+    expect fault_in([flown, trip("", same)]) == :other_trip
+  }
+
+  for other in ["2 ZA1 JFK-LAX", "1 ZB1 JFK-LAX", "1 ZA2 JFK-LAX", "1 ZA1 EWR-LAX"] {
+    expect fault_in([flown, trip("", other)]) is none
+  }
+}
+
+test "a leg that the passenger changed can't earn again once a top-up has paid for it" {
+  booked = "1 ZA1 JFK-MIA / airline, 1 ZA2 MIA-LAX / passenger"
+  topped_up = trip(booked, "1 ZA3 JFK-LAX")
+  flown_later = trip("", "1 ZA2 MIA-LAX")
+  expect fault_in([topped_up, flown_later]) == :other_trip
+  expect fault_in([flown_later, topped_up]) == :other_trip
+
+  // An upgrade needs no top-up, and a skipped leg that stands alone gets none.
+  expect fault_in([trip(booked, "1 ZA3 JFK-LAX first"), flown_later]) is none
+  expect fault_in([trip(booked, "1 ZA3 JFK-MIA"), flown_later]) is none
+}
