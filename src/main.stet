@@ -42,6 +42,8 @@ fn read_list<T: Json + Owned>(file: cli.File) -> List<T> {
 }
 
 fn compare(trip: Trip, all_charts: [Chart]) -> Comparison {
+  claim if succeeds { result.trip == trip }
+
   comparison.compare(trip, all_charts) catch e {
     fail match e {
       earning.UnknownAirport(unknown) => Failure {
@@ -61,6 +63,20 @@ fn bad_leg(file: cli.File, bad: checks.BadLeg) -> Failure {
 }
 
 fn run(options: Options) {
+  // Only trips and charts that passed their checks are compared, as compare's claims need.
+  claim before comparison.compare(trip, given_charts) {
+    checks.is_sound(trip) and given_charts.all_distinct(chart => (chart.carrier, chart.since))
+  }
+
+  // Nothing is printed until every trip has been compared, and no flight earns in two of them.
+  claim before io.with_stdout(_) {
+    any checks.check_trips(checked) returned _ {
+      any overlaps.check_overlaps(compared) returned _ {
+        compared.map(each => each.trip) == checked and not overlaps.has_overlap(compared)
+      }
+    }
+  }
+
   all_charts = read_list<Chart>(options.charts)
   checks.check_charts(all_charts) catch e {
     message = "{options.charts.text()}: {e.chart.carrier} has two charts since {e.chart.since}"
@@ -72,6 +88,7 @@ fn run(options: Options) {
 
   // Every trip is worked out first, so that a bad one leaves no partial report.
   comparisons = all_trips.map(trip => compare(trip, all_charts))
+  prove comparisons.map(each => each.trip) == all_trips
   overlaps.check_overlaps(comparisons) catch e { fail bad_leg(options.trips, e) }
 
   io.with_stdout(add => {

@@ -1,5 +1,6 @@
 // These tests run the real main, with the real Python, on a simulated machine.
 import server/scenarios { CommandResult, run_command }
+import ./legacy { Legacy }
 
 const one_chart = `
   [{"carrier": "ZA", "since": "2026-01-01", "minimum": 500, "statuses": {"gold": 50},
@@ -105,5 +106,19 @@ test "a missing file or operand exits with 2" with scenarios {
     expect run_command("charts x")
       == CommandResult { exit_code: 2, stderr: "miles: x: no such file or folder\n" }
     expect run_command("charts").exit_code == 2
+  })
+}
+
+test "a bad trip leaves no report of the good ones before it" with scenarios {
+  entry = one_trip[1..one_trip.size - 1]
+  bad = entry.replace("Home", "Lost").replace("LAX", "QQQ").replace("M1", "M2")
+  expect_refusal(one_chart, "[{entry}, {bad}]", "Lost: QQQ isn't a known airport")
+}
+
+test "a disagreement with Python exits with 4" with scenarios {
+  stderr = "miles: Home: the flown legs earn 3704, but Python says 3703\n"
+  Legacy.award.answer_next(3703)
+  with_files(one_chart, one_trip, () => {
+    expect run_command("charts trips") == CommandResult { exit_code: 4, stderr }
   })
 }
