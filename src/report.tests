@@ -1,5 +1,5 @@
 // Prints generated trips, reads the figures back from the text, and checks them as a reader would.
-import ./charts { Status }
+import ./charts { CabinRates, Status }
 import ./checks { check_trips }
 import ./comparison { compare }
 import ./helpers { test_charts, trip }
@@ -54,7 +54,7 @@ fn Plan.trip(self) -> Trip {
   trip(booked.join(","), flown.join(","), @status)
 }
 
-data Row { leg: Text, distance: Int, miles: Int }
+data Row { leg: Text, distance: Int, base: Int, status_bonus: Int, miles: Int }
 data Group { heading: Text, booked: List<Row> = [], flown: List<Row> = [], top_up: Int = 0 }
 data Printed { groups: List<Group>, old_award: Int, new_award: Int }
 
@@ -65,13 +65,14 @@ fn number(word: Str) -> Int { word.replace(",", "").to_int() else panic("that's 
 // Takes the words after "booked" or "flown", and expects the parts to add up to the miles.
 fn read_row(words: [Str]) -> Row {
   miles = number(words[words.size - 1])
-  match words[6..] {
-    ["no", "chart", _] => expect miles == 0
-    [base, cabin, status, _] => expect number(base) + number(cabin) + number(status) == miles
+  (base, cabin_bonus, status_bonus) = match words[6..] {
+    ["no", "chart", _] => (0, 0, 0)
+    [first, second, third, _] => (number(first), number(second), number(third))
     else => panic("a row has three parts, or no chart")
   }
 
-  Row { leg: words[..5].join(" "), distance: number(words[5]), miles }
+  expect base + cabin_bonus + status_bonus == miles
+  Row { leg: words[..5].join(" "), distance: number(words[5]), base, status_bonus, miles }
 }
 
 fn read_trip(text: Str) -> Printed {
@@ -93,11 +94,20 @@ fn read_trip(text: Str) -> Printed {
   panic("a trip ends with its awards")
 }
 
+// Python gives only a total, so the parts come from asking it again without the bonuses.
 fn python_row(leg: Leg, status: Status) -> Row {
+  var plain_charts = test_charts()
+  for edit chart in plain_charts {
+    chart.cabins = CabinRates { ..chart.cabins, premium: 100, business: 100, first: 100 }
+  }
+
+  miles = Legacy.award([leg], status, test_charts())
   Row {
     leg: "{leg} {leg.cabin.name}",
     distance: Legacy.distance(leg.origin, leg.destination),
-    miles: Legacy.award([leg], status, test_charts()),
+    base: Legacy.award([leg], :basic, plain_charts),
+    status_bonus: miles - Legacy.award([leg], :basic, test_charts()),
+    miles,
   }
 }
 
