@@ -1,5 +1,6 @@
 import ./charts { Status }
 import ./checks { check_trips }
+import ./earning { UnknownAirport }
 import ./helpers { test_charts, trip }
 import ./legs { Cabin }
 import ./trips { Party }
@@ -53,6 +54,10 @@ test "an upgrade doesn't pay for a downgrade" {
 test "nothing is awarded if Python disagrees about the flown legs" {
   Legacy.award.answer_next(2470)
   expect awards("1 ZA1 JFK-LAX", "1 ZA1 JFK-LAX") fails Mismatch { in_python: 2470, in_stet: 2469 }
+}
+
+test "an unknown airport is refused, even if it was only booked" {
+  expect awards("1 ZA1 JFK-QQQ / airline", "1 ZA1 JFK-LAX") fails UnknownAirport { airport: "QQQ" }
 }
 
 test "a canceled leg gives no guarantee to a return that the passenger skipped" {

@@ -60,6 +60,14 @@ test "a name can't add lines to the report" with scenarios {
   expect_refusal(one_chart, one_trip.replace("Home", `Home\nOld award 9`), message)
 }
 
+test "a member or a flight can't pass for another by its spelling" with scenarios {
+  member = `trips: "[0].member": must be capitals and digits`
+  expect_refusal(one_chart, one_trip.replace("M1", each("m1", "M1 ", "")), member)
+
+  carrier = `trips: "[0].booked[0].carrier": must be two capitals or digits`
+  expect_refusal(one_chart, one_trip.replace("ZA", "za"), carrier)
+}
+
 test "a misspelled name is refused" with scenarios {
   message = `trips: "[0].booked[0]": line 3: changedby isn't allowed here. Did you mean changed_by?`
   expect_refusal(one_chart, one_trip.replace("changed_by", "changedby"), message)
