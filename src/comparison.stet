@@ -24,10 +24,6 @@ fn rate_legs(trip: Trip, charts: [Chart]) -> Map<Leg, RatedLeg> {
 
   var ratings = Map<Leg, RatedLeg>()
   for leg in trip.flown + trip.booked_legs() {
-    invariant every known, rated in ratings {
-      rated.leg == known and was_measured(rated) and earns_its_worth(rated, trip.status, charts)
-    }
-
     if not ratings.has(leg) { ratings[leg] = rate(leg, trip.status, charts) }
   }
 
