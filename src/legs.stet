@@ -36,3 +36,12 @@ pub data Flight { date: Date, carrier: Carrier, number: u16, origin: Airport }
 pub fn Leg.flight(self) -> Flight {
   Flight { date: @date, carrier: @carrier, number: @number, origin: @origin }
 }
+
+// The checks and their claims both call `flight`, so a slip in it would get past them all.
+pub proof fn flights_are_told_apart(a: Leg, b: Leg) {
+  claim (a.flight() == b.flight())
+    == (a.date == b.date
+      and a.carrier == b.carrier
+      and a.number == b.number
+      and a.origin == b.origin)
+}
