@@ -8,6 +8,11 @@
   changed?** Its flights can't be shared out between the two, so all of it counts as forced.
   Otherwise the passenger's own flights could use up what the airline owes. This is the one
   exception to rule 6.
+- **Should a flight to the wrong city also cover a return that wasn't flown?** If JFK-LAX-JFK was
+  booked and only JFK-SFO was flown, the journeys never meet again, so that flight covers both legs.
+  If the airline changed one and the passenger the other, the exception above applies. Then a
+  skipped return is topped up, or the passenger's longer flight uses up some of a canceled return's
+  miles.
 - **Is the guarantee for each change, or for the trip as a whole?** For each change, which gives
   both. A detour on the way out doesn't pay for a downgrade on the way home.
 

@@ -59,32 +59,50 @@ A booked flight that was flown covers itself. The legs between such flights are 
 journeys reach or leave the same city, preferring close dates, and each piece is one replacement.
 
 ## What's proved
-These hold for any trip, given what each of its legs earns:
-- A replacement that the airline forced earns at least what its booked legs would have. A trip earns
-  at least what all its booked legs would have, apart from those that the passenger changed.
-- A replacement for legs that the passenger alone changed earns just what was flown.
-- Each flown leg is credited exactly once, and each booked leg is covered exactly once. Trips that
-  pass the input checks never have one member flying the same flight twice.
-- A top-up makes up the booked miles and no more, so it earns no bonus.
-- An undisrupted trip earns just what was flown, as long as Python gives the same answers about a
-  leg both times that it's asked.
+The proofs start from the charts and trips as they were read, and from Python's answers. They stop
+at the awards, before those are laid out as text.
 
-For one leg, it's proved that the chart is its carrier's latest by that date, that the base has no
-bonus in it and meets the minimum unless the cabin earns nothing, and that each bonus is a rounded
-percent of the base alone.
+**A leg,** booked or flown, earns just what the rule above gives for its cabin, the member's status,
+its carrier's latest chart by its own date, and Python's distance for its route. Each bonus is a
+rounded percent of the base alone.
+
+**A trip,** however its legs are lined up:
+- A replacement that the airline forced earns at least what its booked legs would have. The trip
+  earns at least what all its booked legs would have, apart from those that the passenger changed.
+- Only a replacement that covers a leg which the airline changed is topped up. The rest earn just
+  what was flown, and so does a trip that was flown as booked.
+- A top-up makes up the booked miles and no more, so it earns no bonus.
+- Each flown leg is credited exactly once, and each booked leg is covered exactly once.
+
+**The checks** of the charts and trips refuse exactly these:
+- Two charts for one carrier and date.
+- A journey that lists a flight twice, repeats a route on one day with no return to its origin, has
+  a leg that lands where it took off, or goes back by more than a day.
+- A change that doesn't say who made it, and flights that were booked and flown in different orders.
+- A flight that would earn in two of a member's trips, whether it was flown, the airline took it
+  away, or a top-up pays for it. A codeshare with a different number in each trip counts as two.
+
+The report isn't started until every trip has been compared and has passed them all.
 
 ## What's checked as it runs
 For every trip, the flown legs have to earn in Stet exactly what the Python module awards, or no
-report is printed. That's why an undisrupted trip gets exactly the old award, and why the new award
-is never the smaller.
+report is printed. Given that check, it's proved that the new award is the old one plus the top-ups.
+So it's never the smaller, and it's exactly the old award if the trip was flown as booked, or if the
+airline changed nothing.
+
+A trip is also refused if Python doesn't know one of its airports.
 
 ## What's only tested
-- The Python module and its distances.
-- Passing a leg's chart, cabin and status to the proved arithmetic, and adding up its parts.
-  Generated charts are compared with Python.
+- The Python module, its distances and its cities.
+- That Stet and Python do agree, so that a good trip gets its report. Generated charts and trips are
+  compared with Python.
 - Which booked legs a replacement covers. That's a best guess, which is compared with generated
-  tours whose replacements are known. The rules above hold however the legs are lined up.
-- Reading the files, the other input checks, such as the one for codeshares, and the report.
+  tours whose replacements are known. A wrong guess keeps the rules above, but it can change the
+  size of a top-up (NOTES.md has an example).
+- The report. On generated trips, the printed figures are read back: each leg's have to match
+  Python's, the rows have to add up to the awards, and the totals to the trips and to the Total. Its
+  wording and layout are compared with fixed examples.
+- Reading the files, the error messages and the exit codes.
 
 200,000 trips (160 MB) took 16 seconds and 1.3 GB. Lining up one trip is quadratic in its changed
 legs: 10,000 booked and 5,000 flown took a second and 225 MB.
