@@ -1,13 +1,20 @@
 // These go through the awards, since a wrong meeting matters only if it changes someone's miles.
+import ./charts { Chart }
 import ./checks { check_trips }
 import ./comparison { compare }
 import ./helpers { chart, trip }
+import ./legacy { Legacy }
+import ./legs { Cabin }
+import ./trips { Party }
 
-// Returns all of a trip's top-ups. Economy earns the distance, and first earns twice that.
+// Economy earns the distance, and first earns twice that.
+fn steady_chart() -> Chart { chart("ZA", -1000, 100) }
+
+// Returns all of a trip's top-ups.
 fn gain(booked: Str, flown: Str) -> Int {
   given = trip(booked, flown)
   check_trips([given])
-  compared = compare(given, [chart("ZA", -1000, 100)])
+  compared = compare(given, [steady_chart()])
   compared.award.miles - compared.old_miles
 }
 
@@ -26,4 +33,70 @@ test "a late way out isn't taken for the way home that was booked through the sa
     "1 ZA1 BOS-LAX / airline, 2 ZA2 LAX-ORD / airline, 2 ZA3 ORD-BOS / airline",
     "2 ZA4 BOS-ORD, 2 ZA5 ORD-LAX, 3 ZA6 LAX-BOS",
   ) == 0
+}
+
+// The model builds a round trip one way at a time, so it knows which legs replaced which.
+table Hub | code: Str {
+  chicago | "ORD"
+  denver  | "DEN"
+}
+
+type Route = nonstop | via(Hub, is_overnight: Bool)
+data Ticket { route: Route, cabin: Cabin }
+data Way { booked: Ticket, flown: Ticket, changed_by: Party }
+
+fn Ticket.legs(self, day: Int, flight: Str, from: Str, to: Str) -> List<Text> {
+  legs: List<Text> = match @route {
+    :nonstop => ["{day} {flight} {from}-{to}"]
+    :via(hub, is_overnight) => [
+      "{day} {flight} {from}-{hub.code}",
+      "{if is_overnight { day + 1 } else { day }} {flight} {hub.code}-{to}",
+    ]
+  }
+
+  legs.map(leg => "{leg} {@cabin.name}")
+}
+
+data Stage { booked: Text, flown: Text, owed: Int }
+
+fn python_miles(legs: [Text]) -> Int {
+  Legacy.award(trip("", legs.join(",")).flown, :basic, [steady_chart()])
+}
+
+fn stage(booked: [Text], flown: [Text], changed_by: Party) -> Stage {
+  lost = max(python_miles(booked) - python_miles(flown), 0)
+  Stage {
+    booked: booked.map(leg => "{leg} / {changed_by.name}").join(","),
+    flown: flown.join(","),
+    owed: if changed_by == :airline { lost } else { 0 },
+  }
+}
+
+fn expect_each_owed(out: Stage, home: Stage) {
+  expect gain("{out.booked},{home.booked}", "{out.flown},{home.flown}") == out.owed + home.owed
+}
+
+type Nights = Int where 1 <= it <= 14
+
+test "each way of a round trip is topped up by itself, however far the trip moves" (
+  out: Way,
+  home: Way,
+  nights: Nights,
+  is_late_home: Bool,
+) {
+  for delay in [0, 1, nights - 1, nights, nights + 1, -nights, 100] {
+    home_delay = if is_late_home { delay + 1 } else { delay }
+    expect_each_owed(
+      stage(
+        out.booked.legs(1, "ZA1", "BOS", "LAX"),
+        out.flown.legs(1 + delay, "ZA2", "BOS", "LAX"),
+        out.changed_by,
+      ),
+      stage(
+        home.booked.legs(1 + nights, "ZA3", "LAX", "BOS"),
+        home.flown.legs(1 + nights + home_delay, "ZA4", "LAX", "BOS"),
+        home.changed_by,
+      ),
+    )
+  }
 }
