@@ -56,7 +56,8 @@ airports are listed in legacy/mileage.py.
 ```
 
 A booked flight that was flown covers itself. The legs between such flights are split wherever both
-journeys reach or leave the same city, preferring close dates, and each piece is one replacement.
+journeys reach or leave the same city, and each piece is one replacement. Close dates are preferred,
+unless the whole trip has moved and the distances fit better.
 
 ## What's proved
 The proofs start from the charts and trips as they were read, and from Python's answers. They stop

@@ -9,45 +9,64 @@ import ./earning { RatedLeg }
 // A point in both journeys, as the number of legs that come before it in each.
 pub data Meeting { booked: Size, flown: Size }
 
-data Event { is_arrival: Bool, city: Text, date: time.Date }
+// `miles` is the distance that the journey has covered by then.
+data Event { is_arrival: Bool, city: Text, date: time.Date, miles: Int }
 
 fn events(legs: [RatedLeg]) -> List<Event> {
-  var all = List<Event>()
+  var all = List<Event>(), miles = 0
   for rated in legs {
-    all.push(Event { is_arrival: false, city: rated.origin_city, date: rated.leg.date })
-    all.push(Event { is_arrival: true, city: rated.destination_city, date: rated.leg.date })
+    date = rated.leg.date
+    all.push(Event { is_arrival: false, city: rated.origin_city, date, miles })
+    miles += rated.distance
+    all.push(Event { is_arrival: true, city: rated.destination_city, date, miles })
   }
 
   all
 }
+
+fn days_apart(a: Event, b: Event) -> Int { time.days_between(a.date, b.date).abs() }
 
 // A pair counts for half when its dates are this far apart. That's little enough for a hub on the
 // way out not to be taken for the same hub on the way home, and enough for a trip to slip by a few
 // days.
 const half_weight_days = 3
 
+// The same for distances. It's about what a detour through a hub adds.
+const half_weight_miles = 300
+
 // Even the furthest dates leave some of this, so two events that can pair off always score.
 const full_weight = 100_000_000
 
-// Returns none if the two events can't pair off.
-fn pair_score(a: Event, b: Event) -> Int? {
-  if a.is_arrival != b.is_arrival or a.city != b.city { return none }
-  days_apart = time.days_between(a.date, b.date).abs()
-  full_weight * half_weight_days / (half_weight_days + days_apart)
+fn weight(apart: Int, half: Int) -> Int { full_weight * half / (half + apart) }
+
+// A score is none if the two events can't pair off.
+fn score_by_date(a: Event, b: Event) -> Int? {
+  if a.city != b.city { return none }
+  weight(days_apart(a, b), half_weight_days)
+}
+
+fn score_by_distance(a: Event, b: Event) -> Int? {
+  if a.city != b.city { return none }
+  weight((a.miles - b.miles).abs(), half_weight_miles)
 }
 
 type Move = pair | skip_booked | skip_flown
 
 // Returns a table whose [i][j] is the first move of the best way to line up booked[i..] and
 // flown[j..]. A score is only kept for two rows, since it's eight times the size of a move.
-fn best_moves(booked: [Event], flown: [Event]) -> List<List<Move>> {
+fn best_moves(
+  booked: [Event],
+  flown: [Event],
+  pair_score: fn(Event, Event) -> Int?,
+) -> List<List<Move>> {
   var moves = List.filled(booked.size, List.filled(flown.size, Move.pair))
   var scores = List.filled(flown.size + 1, 0), next_scores = List.filled(flown.size + 1, 0)
   for i in reverse 0..booked.size {
     swap(edit scores, edit next_scores)
     for j in reverse 0..flown.size {
       scores[j] = max(next_scores[j], scores[j + 1])
-      if pair_score(booked[i], flown[j]) is some(score)
+      if booked[i].is_arrival == flown[j].is_arrival
+          and pair_score(booked[i], flown[j]) is some(score)
           and score + next_scores[j + 1] >= scores[j] {
         scores[j] = score + next_scores[j + 1]
       } else {
@@ -59,24 +78,62 @@ fn best_moves(booked: [Event], flown: [Event]) -> List<List<Move>> {
   moves
 }
 
-// Returns the meetings in order. One that both journeys reach and then leave is listed twice.
-pub fn meetings(booked_legs: [RatedLeg], flown_legs: [RatedLeg]) -> List<Meeting> {
-  booked = events(booked_legs)
-  flown = events(flown_legs)
-  moves = best_moves(booked, flown)
+// Two events that pair off, by their positions.
+data Pair { booked: Size, flown: Size }
 
-  var found = List<Meeting>(), i = 0, j = 0
+fn line_up(booked: [Event], flown: [Event], pair_score: fn(Event, Event) -> Int?) -> List<Pair> {
+  moves = best_moves(booked, flown, pair_score)
+
+  var pairs = List<Pair>(), i = 0, j = 0
   while i < booked.size and j < flown.size {
     match moves[i][j] {
       :skip_booked => i += 1
       :skip_flown => j += 1
       :pair => {
+        pairs.push(Pair { booked: i, flown: j })
         i += 1
         j += 1
-        found.push(Meeting { booked: i / 2, flown: j / 2 })  // A leg is two events.
       }
     }
   }
 
-  found
+  pairs
+}
+
+// Adds up how much shorter the flown journey is than the booked one, from each pair to the next.
+fn miles_unflown(booked: [Event], flown: [Event], pairs: [Pair]) -> Int {
+  ends = Pair { booked: booked.size - 1, flown: flown.size - 1 }
+  var total = 0, previous_lead = 0
+  for pair in pairs + [ends] {
+    lead = booked[pair.booked].miles - flown[pair.flown].miles
+    total += max(lead - previous_lead, 0)
+    previous_lead = lead
+  }
+
+  total
+}
+
+fn most_days_apart(booked: [Event], flown: [Event], pairs: [Pair]) -> Int {
+  pairs.map(pair => days_apart(booked[pair.booked], flown[pair.flown])).max() else 0
+}
+
+// Dates mislead when a whole trip has moved, since its way out may then fall on the date of the
+// booked way home. Distances don't, but a dropped leg throws them off. So they're used only if they
+// account for more of the booking, without taking the trip to have moved much further.
+fn city_pairs(booked: [Event], flown: [Event]) -> List<Pair> {
+  by_date = line_up(booked, flown, score_by_date)
+  by_distance = line_up(booked, flown, score_by_distance)
+  is_better = miles_unflown(booked, flown, by_distance) < miles_unflown(booked, flown, by_date)
+    and most_days_apart(booked, flown, by_distance) <= 2 * most_days_apart(booked, flown, by_date)
+  if is_better { by_distance } else { by_date }
+}
+
+// Returns the meetings in order. One that both journeys reach and then leave is listed twice.
+pub fn meetings(booked_legs: [RatedLeg], flown_legs: [RatedLeg]) -> List<Meeting> {
+  require not booked_legs.is_empty() and not flown_legs.is_empty()
+
+  // A leg is two events.
+  city_pairs(events(booked_legs), events(flown_legs)).map(pair => {
+    Meeting { booked: (pair.booked + 1) / 2, flown: (pair.flown + 1) / 2 }
+  })
 }

@@ -35,6 +35,12 @@ test "a late way out isn't taken for the way home that was booked through the sa
   ) == 0
 }
 
+test "a flight on the booked date covers that booking, though a skipped one is nearer in length" {
+  skipped = "1 ZA1 JFK-MIA / passenger, 1 ZA2 MIA-LAX / passenger, 5 ZA3 LAX-JFK / passenger"
+  expect gain("{skipped}, 30 ZA4 JFK-LAX first / airline", "30 ZA5 JFK-ORD, 30 ZA6 ORD-LAX")
+    == 2 * 2469 - (738 + 1741)
+}
+
 // The model builds a round trip one way at a time, so it knows which legs replaced which.
 table Hub | code: Str {
   chicago | "ORD"
