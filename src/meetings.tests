@@ -41,6 +41,25 @@ test "a flight on the booked date covers that booking, though a skipped one is n
     == 2 * 2469 - (738 + 1741)
 }
 
+// JFK-LAX is 2,469 miles, and JFK-SFO is 2,580.
+test "after a flight to the wrong city, an upgrade on the way home doesn't pay for the way out" {
+  for party in Party.all {
+    expect gain(
+      "1 ZA1 JFK-LAX first / airline, 8 ZA2 LAX-JFK / {party.name}",
+      "1 ZA3 JFK-SFO, 8 ZA4 SFO-JFK first",
+    ) == 2 * 2469 - 2580
+  }
+}
+
+test "a flight to the wrong city doesn't cover a return that wasn't flown" {
+  expect gain("1 ZA1 JFK-LAX / airline, 8 ZA2 LAX-JFK first / passenger", "1 ZA1 JFK-SFO") == 0
+  expect gain("1 ZA1 JFK-LAX / passenger, 8 ZA2 LAX-JFK / airline", "1 ZA3 JFK-SFO") == 2469
+}
+
+test "a member's own flight home from the wrong city doesn't use up the top-up" {
+  expect gain("1 ZA1 JFK-LAX first / airline", "1 ZA1 JFK-SFO, 8 ZA4 SFO-JFK") == 2 * 2469 - 2580
+}
+
 // The model builds a round trip one way at a time, so it knows which legs replaced which.
 table Hub | code: Str {
   chicago | "ORD"
