@@ -125,3 +125,54 @@ test "each way of a round trip is topped up by itself, however far the trip move
     )
   }
 }
+
+// Even after an overnight connection, this leaves more than two days between the two ways.
+type LongStay = Int where 4 <= it <= 14
+
+test "each way is topped up by itself when the member is sent to the wrong city" (
+  out: Way,
+  home: Way,
+  nights: LongStay,
+) {
+  for delay in [0, 1, Int(nights)] {
+    expect_each_owed(
+      stage(
+        out.booked.legs(1, "ZA1", "BOS", "LAX"),
+        out.flown.legs(1 + delay, "ZA2", "BOS", "SFO"),
+        out.changed_by,
+      ),
+      stage(
+        home.booked.legs(1 + nights, "ZA3", "LAX", "BOS"),
+        home.flown.legs(1 + nights + delay, "ZA4", "SFO", "BOS"),
+        home.changed_by,
+      ),
+    )
+  }
+}
+
+test "a way to or from the wrong city isn't joined by a nonstop that was only booked or only flown" (
+  way: Way,
+  cabin: Cabin,
+  party: Party,
+  nights: LongStay,
+) {
+  nonstop = Ticket { route: :nonstop, cabin }
+  back = 1 + nights
+  out = stage(
+    way.booked.legs(1, "ZA1", "BOS", "LAX"),
+    way.flown.legs(1, "ZA2", "BOS", "SFO"),
+    way.changed_by,
+  )
+
+  expect_each_owed(out, stage(nonstop.legs(back, "ZA3", "LAX", "BOS"), [], party))
+  expect_each_owed(out, stage([], nonstop.legs(back, "ZA4", "SFO", "BOS"), party))
+
+  home = stage(
+    way.booked.legs(back, "ZA3", "LAX", "BOS"),
+    way.flown.legs(back, "ZA4", "SFO", "BOS"),
+    way.changed_by,
+  )
+
+  expect_each_owed(stage(nonstop.legs(1, "ZA1", "BOS", "LAX"), [], party), home)
+  expect_each_owed(stage([], nonstop.legs(1, "ZA2", "BOS", "SFO"), party), home)
+}
