@@ -8,11 +8,15 @@
   changed?** Its flights can't be shared out between the two, so all of it counts as forced.
   Otherwise the passenger's own flights could use up what the airline owes. This is the one
   exception to rule 6.
-- **Should a flight to the wrong city also cover a return that wasn't flown?** If JFK-LAX-JFK was
-  booked and only JFK-SFO was flown, the journeys never meet again, so that flight covers both legs.
-  If the airline changed one and the passenger the other, the exception above applies. Then a
-  skipped return is topped up, or the passenger's longer flight uses up some of a canceled return's
-  miles.
+- **Should a flown leg say which booked legs it replaces?** The files don't, so the program guesses,
+  and a wrong guess changes a top-up without warning. These still go wrong:
+  - A short stay in the wrong city, with a connection. With BOS-ORD-LAX booked and LAX-BOS two days
+    later, BOS-SFO covers both ways. So a return that the passenger skipped is topped up, by 2,512
+    miles, or an upgrade on the way home pays for a downgrade on the way out.
+  - A way that wasn't flown, if the other way used its hub. With BOS-LAX and LAX-ORD-BOS booked, and
+    only BOS-ORD-SFO flown, the journeys seem to meet in Chicago, and 3,482 miles are topped up.
+  - A weekly commute that's moved by a week. The flights that it shares with the booking cover
+    themselves, so the first week is topped up as canceled, and the last also earns as added.
 - **Is the guarantee for each change, or for the trip as a whole?** For each change, which gives
   both. A detour on the way out doesn't pay for a downgrade on the way home.
 
@@ -27,6 +31,8 @@
 ## Other rules
 - A booked leg is valued by the chart for its booked date, and a flown leg by the one for its flown
   date. So a forced delay into a worse chart is topped up.
+- A journey stops over where its next leg leaves more than two days after the last one left, or
+  flies straight back on a later day. Any other pause is a connection.
 - A forced upgrade or detour keeps all that it earns.
 - A carrier with no chart on that date earns nothing, and the report says "no chart". A cabin at 0%
   earns nothing either, not even the minimum.

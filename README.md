@@ -57,7 +57,8 @@ airports are listed in legacy/mileage.py.
 
 A booked flight that was flown covers itself. The legs between such flights are split wherever both
 journeys reach or leave the same city, and each piece is one replacement. Close dates are preferred,
-unless the whole trip has moved and the distances fit better.
+unless the whole trip has moved and the distances fit better. If the member was sent to the wrong
+city, the journeys are also split where they stop over.
 
 ## What's proved
 The proofs start from the charts and trips as they were read, and from Python's answers. They stop

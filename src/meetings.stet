@@ -2,23 +2,44 @@
 //
 // Each journey is read as a row of events: it leaves a city, reaches one, leaves one, and so on.
 // The two rows are lined up as a diff lines up two files, and they meet wherever two events pair
-// off.
+// off. That's in the same city, or where both stop over, if the member was sent to the wrong one.
 import time
 import ./earning { RatedLeg }
 
 // A point in both journeys, as the number of legs that come before it in each.
 pub data Meeting { booked: Size, flown: Size }
 
-// `miles` is the distance that the journey has covered by then.
-data Event { is_arrival: Bool, city: Text, date: time.Date, miles: Int }
+// What a journey does between two legs. It has an end before its first, and one after its last.
+type Pause = connection | stopover | end
+
+// A leg's date is its departure's, so a connection after a night over the date line is this late.
+const max_connection_days = 2
+
+fn pause_before(legs: [RatedLeg], at: Size) -> Pause {
+  if at == 0 or at == legs.size { return :end }
+
+  days = time.days_between(legs[at - 1].leg.date, legs[at].leg.date)
+  turns_back = legs[at].destination_city == legs[at - 1].origin_city
+  if days > max_connection_days or (turns_back and days > 0) { :stopover } else { :connection }
+}
+
+data Event {
+  is_arrival: Bool,
+  city: Text,
+  date: time.Date,
+  miles: Int,  // This is the distance that the journey has covered by then.
+  pause: Pause,
+}
 
 fn events(legs: [RatedLeg]) -> List<Event> {
   var all = List<Event>(), miles = 0
-  for rated in legs {
+  for at, rated in legs {
     date = rated.leg.date
-    all.push(Event { is_arrival: false, city: rated.origin_city, date, miles })
+    before = pause_before(legs, at)
+    after = pause_before(legs, at + 1)
+    all.push(Event { is_arrival: false, city: rated.origin_city, date, miles, pause: before })
     miles += rated.distance
-    all.push(Event { is_arrival: true, city: rated.destination_city, date, miles })
+    all.push(Event { is_arrival: true, city: rated.destination_city, date, miles, pause: after })
   }
 
   all
@@ -46,8 +67,17 @@ fn score_by_date(a: Event, b: Event) -> Int? {
 }
 
 fn score_by_distance(a: Event, b: Event) -> Int? {
-  if a.city != b.city { return none }
+  if a.city != b.city and not (a.pause == :stopover and b.pause == :stopover) { return none }
   weight((a.miles - b.miles).abs(), half_weight_miles)
+}
+
+// Within one replacement, arrivals are compared by the miles since its start, and departures by the
+// miles to its end. `lead` is how much longer its booked legs are than its flown ones.
+fn score_stops(booked: Event, flown: Event, lead: Int) -> Int? {
+  if booked.pause == :connection or flown.pause == :connection { return none }
+  if booked.city == flown.city { return full_weight }
+  apart = booked.miles - flown.miles - if booked.is_arrival { 0 } else { lead }
+  weight(apart.abs(), half_weight_miles)
 }
 
 type Move = pair | skip_booked | skip_flown
@@ -80,6 +110,11 @@ fn best_moves(
 
 // Two events that pair off, by their positions.
 data Pair { booked: Size, flown: Size }
+
+// A leg is two events.
+fn Pair.meeting(self) -> Meeting {
+  Meeting { booked: (@booked + 1) / 2, flown: (@flown + 1) / 2 }
+}
 
 fn line_up(booked: [Event], flown: [Event], pair_score: fn(Event, Event) -> Int?) -> List<Pair> {
   moves = best_moves(booked, flown, pair_score)
@@ -120,7 +155,7 @@ fn most_days_apart(booked: [Event], flown: [Event], pairs: [Pair]) -> Int {
 // Dates mislead when a whole trip has moved, since its way out may then fall on the date of the
 // booked way home. Distances don't, but a dropped leg throws them off. So they're used only if they
 // account for more of the booking, without taking the trip to have moved much further.
-fn city_pairs(booked: [Event], flown: [Event]) -> List<Pair> {
+fn best_pairs(booked: [Event], flown: [Event]) -> List<Pair> {
   by_date = line_up(booked, flown, score_by_date)
   by_distance = line_up(booked, flown, score_by_distance)
   is_better = miles_unflown(booked, flown, by_distance) < miles_unflown(booked, flown, by_date)
@@ -128,12 +163,28 @@ fn city_pairs(booked: [Event], flown: [Event]) -> List<Pair> {
   if is_better { by_distance } else { by_date }
 }
 
-// Returns the meetings in order. One that both journeys reach and then leave is listed twice.
-pub fn meetings(booked_legs: [RatedLeg], flown_legs: [RatedLeg]) -> List<Meeting> {
-  require not booked_legs.is_empty() and not flown_legs.is_empty()
+// Splits one replacement at its stopovers, so that the way out and the way home stay apart even if
+// the two journeys turn round in different cities, or one of them ends there.
+fn stop_meetings(booked_legs: [RatedLeg], flown_legs: [RatedLeg]) -> List<Meeting> {
+  lead = booked_legs.sum(leg => leg.distance) - flown_legs.sum(leg => leg.distance)
+  line_up(events(booked_legs), events(flown_legs), (a, b) => score_stops(a, b, lead))
+    .map(pair => pair.meeting())
+}
 
-  // A leg is two events.
-  city_pairs(events(booked_legs), events(flown_legs)).map(pair => {
-    Meeting { booked: (pair.booked + 1) / 2, flown: (pair.flown + 1) / 2 }
-  })
+// Returns the meetings in order. One may be listed more than once.
+pub fn meetings(booked: [RatedLeg], flown: [RatedLeg]) -> List<Meeting> {
+  require not booked.is_empty() and not flown.is_empty()
+
+  ends = Meeting { booked: booked.size, flown: flown.size }
+  var found = List<Meeting>(), done = Meeting { booked: 0, flown: 0 }
+  for next in best_pairs(events(booked), events(flown)).map(pair => pair.meeting()) + [ends] {
+    for stop in stop_meetings(booked[done.booked..next.booked], flown[done.flown..next.flown]) {
+      found.push(Meeting { booked: done.booked + stop.booked, flown: done.flown + stop.flown })
+    }
+
+    found.push(next)
+    done = next
+  }
+
+  found
 }

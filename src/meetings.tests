@@ -2,7 +2,7 @@
 import ./charts { Chart }
 import ./checks { check_trips }
 import ./comparison { compare }
-import ./helpers { chart, trip }
+import ./helpers { chart, leg, trip }
 import ./legacy { Legacy }
 import ./legs { Cabin }
 import ./trips { Party }
@@ -79,7 +79,7 @@ fn Ticket.legs(self, day: Int, flight: Str, from: Str, to: Str) -> List<Text> {
     ]
   }
 
-  legs.map(leg => "{leg} {@cabin.name}")
+  legs.map(text => "{text} {@cabin.name}")
 }
 
 data Stage { booked: Text, flown: Text, owed: Int }
@@ -88,12 +88,20 @@ fn python_miles(legs: [Text]) -> Int {
   Legacy.award(trip("", legs.join(",")).flown, :basic, [steady_chart()])
 }
 
+// Two paths through the same hub are two replacements.
+fn miles_lost(booked: [Text], flown: [Text]) -> Int {
+  if booked.size == 2 and flown.size == 2 and leg(booked[1]).origin == leg(flown[1]).origin {
+    return miles_lost(booked[..1], flown[..1]) + miles_lost(booked[1..], flown[1..])
+  }
+
+  max(python_miles(booked) - python_miles(flown), 0)
+}
+
 fn stage(booked: [Text], flown: [Text], changed_by: Party) -> Stage {
-  lost = max(python_miles(booked) - python_miles(flown), 0)
   Stage {
-    booked: booked.map(leg => "{leg} / {changed_by.name}").join(","),
+    booked: booked.map(text => "{text} / {changed_by.name}").join(","),
     flown: flown.join(","),
-    owed: if changed_by == :airline { lost } else { 0 },
+    owed: if changed_by == :airline { miles_lost(booked, flown) } else { 0 },
   }
 }
 
