@@ -1,7 +1,7 @@
 import ./charts { Status }
 import ./checks { check_trips }
 import ./earning { UnknownAirport }
-import ./helpers { test_charts, trip }
+import ./helpers { chart, test_charts, trip }
 import ./legs { Cabin }
 import ./trips { Party }
 
@@ -128,4 +128,11 @@ test "a tour earns what its stages earn, one by one" (stages: [Stage; 4], status
   check_trips([trip(booked.join(","), flown.join(","), status)])
   expect awards(booked.join(","), flown.join(","), status)
     == (python_miles(flown, status), expected)
+}
+
+test "other airlines' charts add nothing to the work for each trip" {
+  others = List.filled_by(500, since => chart("ZC", since, 100))
+  compared = compare(trip("", "1 ZA1 JFK-LAX"), test_charts() + others)
+  expect compared.old_miles == 2469
+  expect Legacy.award.calls.map(call => call.args.charts.size) == [2]
 }
