@@ -70,13 +70,17 @@ pub fn compare(trip: Trip, charts: [Chart]) -> Comparison {
     })
   }
 
-  // The old award is Python's answer for this trip.
+  // The old award is Python's answer for this trip. It's given every chart of the airlines that
+  // were flown, and no others.
   claim if succeeds {
     any Legacy.award(legs, status, given_charts) returned miles {
       legs == trip.flown
         and status == trip.status
-        and given_charts == charts
         and miles == result.old_miles
+        and every chart: Chart {
+          given_charts.has(chart)
+            == (charts.has(chart) and legs.any(leg => leg.carrier == chart.carrier))
+        }
     }
   }
 
