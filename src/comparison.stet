@@ -117,7 +117,9 @@ pub fn compare(trip: Trip, charts: [Chart]) -> Comparison {
 
   prove if is_sound(trip) { is_in_step(booked, flown) }
 
-  in_python = Legacy.award(trip.flown, trip.status, charts)
+  // Copying a chart to Python is slow, so it gets only those that it can use.
+  flown_charts = charts.filter(chart => trip.flown.any(leg => leg.carrier == chart.carrier))
+  in_python = Legacy.award(trip.flown, trip.status, flown_charts)
   in_stet = flown.sum(leg => leg.miles())
   if in_stet != in_python { fail Mismatch { in_python, in_stet } }
 

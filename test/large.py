@@ -1,11 +1,13 @@
 #!/usr/bin/env python3
 """Runs the built program on many trips and on one very long one, and checks their exact totals.
 
-Pass a number of trips and a number of legs to try other sizes.
+There are 500 charts: 20 for each of 25 airlines. Pass a number of trips and a number of legs to try
+other sizes.
 """
 
 import json
 import os
+import string
 import subprocess
 import sys
 from datetime import date, timedelta
@@ -43,8 +45,14 @@ def check(trips, crossings):
 
 
 cabins = dict(economy=100, premium=100, business=100, first=100)
+carriers = [f"Z{letter}" for letter in string.ascii_uppercase[:25]]
+charts = [
+    dict(carrier=carrier, since=f"{year}-01-01", cabins=cabins)
+    for carrier in carriers
+    for year in range(2007, 2027)
+]
 with open("charts.json", "w") as file:
-    json.dump([dict(carrier="ZA", since="2026-01-01", cabins=cabins)], file)
+    json.dump(charts, file)
 
 check([trip(member, 2) for member in range(trip_count)], 2 * trip_count)
 check([trip(0, leg_count // 2)], leg_count // 2)
