@@ -7,7 +7,8 @@
 - **What if one replacement covers a leg that the airline changed and one that the passenger
   changed?** Its flights can't be shared out between the two, so all of it counts as forced.
   Otherwise the passenger's own flights could use up what the airline owes. This is the one
-  exception to rule 6.
+  exception to rule 6. It has no cap: if the airline changed BOS-JFK and the passenger gave up
+  JFK-SYD in first class, a flight from Boston to Chicago is topped up by 19,536 miles.
 - **Should a flown leg say which booked legs it replaces?** The files don't, so the program guesses,
   and a wrong guess changes a top-up without warning. These still go wrong:
   - A short stay in the wrong city, with a connection. With BOS-ORD-LAX booked and LAX-BOS two days
@@ -17,6 +18,12 @@
     only BOS-ORD-SFO flown, the journeys seem to meet in Chicago, and 3,482 miles are topped up.
   - A weekly commute that's moved by a week. The flights that it shares with the booking cover
     themselves, so the first week is topped up as canceled, and the last also earns as added.
+- **Should two trips be refused if one member flies the same route on the same date in both?** If
+  the flight numbers differ, both earn. So a codeshare that each partner files as its own trip is
+  credited twice. Refusing them would also refuse a member who really flew the route twice.
+- **Should a return to another airport of the same city allow a route to be repeated that day?**
+  LGA-BOS, BOS-JFK, LGA-BOS is taken for a codeshare, and the file is refused, even if it was flown
+  as booked. Allowing it would mean trusting Python's cities in that check.
 - **Is the guarantee for each change, or for the trip as a whole?** For each change, which gives
   both. A detour on the way out doesn't pay for a downgrade on the way home.
 

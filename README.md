@@ -71,8 +71,9 @@ rounded percent of the base alone.
 **A trip,** however its legs are lined up:
 - A replacement that the airline forced earns at least what its booked legs would have. The trip
   earns at least what all its booked legs would have, apart from those that the passenger changed.
-- Only a replacement that covers a leg which the airline changed is topped up. The rest earn just
-  what was flown, and so does a trip that was flown as booked.
+- Only a replacement that covers a leg which the airline changed is topped up, and that's for all
+  the legs that it covers. The rest earn just what was flown, and so does a trip that was flown as
+  booked.
 - A top-up makes up the booked miles and no more, so it earns no bonus.
 - Each flown leg is credited exactly once, and each booked leg is covered exactly once.
 
@@ -98,13 +99,17 @@ A trip is also refused if Python doesn't know one of its airports.
 - The Python module, its distances and its cities.
 - That Stet and Python do agree, so that a good trip gets its report. Generated charts and trips are
   compared with Python.
+- That other airlines' charts make no difference to the old award. For each trip, Python is given
+  only the charts of the airlines that were flown.
 - Which booked legs a replacement covers. That's a best guess, which is compared with generated
-  tours whose replacements are known. A wrong guess keeps the rules above, but it can change the
-  size of a top-up (NOTES.md has an example).
+  tours and round trips whose replacements are known, including trips that were postponed or sent to
+  the wrong city. A wrong guess keeps the rules above, but it can change a top-up by thousands of
+  miles (NOTES.md has examples).
 - The report. On generated trips, the printed figures are read back: each leg's have to match
   Python's, the rows have to add up to the awards, and the totals to the trips and to the Total. Its
   wording and layout are compared with fixed examples.
-- Reading the files, the error messages and the exit codes.
+- Reading the files, passing the charts on to each trip and the awards on to the report, the error
+  messages and the exit codes.
 
-200,000 trips (160 MB) took 16 seconds and 1.3 GB. Lining up one trip is quadratic in its changed
-legs: 10,000 booked and 5,000 flown took a second and 225 MB.
+200,000 trips (160 MB) took 1.3 GB, and 16 seconds with 5 charts or 26 with 500. Lining up one trip
+is quadratic in its changed legs: 10,000 booked and 5,000 flown took a second and 230 MB.
