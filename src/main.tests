@@ -1,5 +1,6 @@
 // These tests run the real main, with the real Python, on a simulated machine.
 import server/scenarios { CommandResult, run_command }
+import ./helpers { trip }
 import ./legacy { Legacy }
 
 const one_chart = `
@@ -24,6 +25,12 @@ fn expect_refusal(charts_json: Str, trips_json: Str, message: Str) {
   with_files(charts_json, trips_json, () => {
     expect run_command("charts trips")
       == CommandResult { exit_code: 1, stderr: "miles: {message}\n" }
+  })
+}
+
+fn expect_report(charts_json: Str, all_trips: [Trip], stdout: Str) {
+  with_files(charts_json, json.encode(all_trips), () => {
+    expect run_command("charts trips") == CommandResult { stdout }
   })
 }
 
@@ -129,4 +136,74 @@ test "a disagreement with Python exits with 4" with scenarios {
   with_files(one_chart, one_trip, () => {
     expect run_command("charts trips") == CommandResult { exit_code: 4, stderr }
   })
+}
+
+const partner_charts = `
+  [{"carrier": "ZA", "since": "2026-01-01", "minimum": 500,
+    "cabins": {"economy": 100, "premium": 110, "business": 150, "first": 200},
+    "statuses": {"silver": 25, "gold": 50, "platinum": 100}},
+   {"carrier": "ZB", "since": "2026-01-01", "minimum": 250,
+    "cabins": {"economy": 50, "premium": 100, "business": 125, "first": 150}}]
+  `
+
+fn named(name: Str, booked: Str, flown: Str) -> Trip { Trip { ..trip(booked, flown), name } }
+fn as_booked(name: Str, legs: Str) -> Trip { named(name, legs, legs) }
+
+test "a codeshare that each partner files as its own trip is refused" with scenarios {
+  message =
+    "trips: Partner: 2026-03-01 ZB 7 JFK-LAX also earns miles in another of this member's trips"
+  flown = [as_booked("Ours", "1 ZA1 JFK-LAX"), as_booked("Partner", "1 ZB7 JFK-LAX")]
+  canceled = [named("Ours", "1 ZA1 JFK-LAX / airline", ""), named("Partner", "", "1 ZB7 JFK-LAX")]
+  expect_refusal(partner_charts, json.encode(each(flown, canceled)), message)
+}
+
+test "another number, member or day, or a leg that was given up, isn't a codeshare" with scenarios {
+  all_trips = [
+    as_booked("Morning", "1 ZA1 LGA-BOS, 1 ZA2 BOS-LGA"),
+    as_booked("Evening", "1 ZA3 LGA-BOS"),
+    Trip { ..as_booked("Colleague", "1 ZB7 LGA-BOS"), member: "M2" },
+    as_booked("Next day", "2 ZB7 LGA-BOS"),
+    named("Given up", "1 ZB9 LGA-BOS / passenger", ""),
+  ]
+
+  stdout = """
+    Morning (member M1, basic)
+               Date        Flight  Route    Cabin    Distance  Base  +Cabin  +Status  Miles
+      as booked:
+        flown  2026-03-01  ZA 1    LGA-BOS  economy       184   500       0        0    500
+      as booked:
+        flown  2026-03-01  ZA 2    BOS-LGA  economy       184   500       0        0    500
+      Old award 1,000, new award 1,000
+
+    Evening (member M1, basic)
+               Date        Flight  Route    Cabin    Distance  Base  +Cabin  +Status  Miles
+      as booked:
+        flown  2026-03-01  ZA 3    LGA-BOS  economy       184   500       0        0    500
+      Old award 500, new award 500
+
+    Colleague (member M2, basic)
+               Date        Flight  Route    Cabin    Distance  Base  +Cabin  +Status  Miles
+      as booked:
+        flown  2026-03-01  ZB 7    LGA-BOS  economy       184   250       0        0    250
+      Old award 250, new award 250
+
+    Next day (member M1, basic)
+               Date        Flight  Route    Cabin    Distance  Base  +Cabin  +Status  Miles
+      as booked:
+        flown  2026-03-02  ZB 7    LGA-BOS  economy       184   250       0        0    250
+      Old award 250, new award 250
+
+    Given up (member M1, basic)
+                Date        Flight  Route    Cabin    Distance  Base  +Cabin  +Status  Miles
+      canceled, by the passenger:
+        booked  2026-03-01  ZB 9    LGA-BOS  economy       184   250       0        0    250
+      Old award 0, new award 0
+
+    Change     Old award  New award  Gain
+    as booked      2,000      2,000     0
+    canceled           0          0     0
+    Total          2,000      2,000     0
+
+    """
+  expect_report(partner_charts, all_trips, stdout)
 }
