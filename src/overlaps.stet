@@ -6,20 +6,28 @@ import ./comparison { Comparison }
 import ./legs { Flight, Leg }
 import ./trips { Member }
 
-// The flight was flown on this trip, or the airline took it away, or a top-up pays for it.
-spec fn earns_in(compared: Comparison, flight: Flight) -> Bool {
-  compared.trip.flown.any(leg => leg.flight() == flight)
-    or compared.trip.booked.any(booking => {
-      booking.changed_by == :airline and booking.leg.value.flight() == flight
-    })
+// The leg was flown on this trip, or the airline took it away, or a top-up pays for it.
+spec fn earns_in(compared: Comparison, leg: Leg) -> Bool {
+  compared.trip.flown.has(leg)
+    or compared.trip.booked.any(
+      booking => booking.changed_by == :airline and booking.leg.value == leg
+    )
     or compared.award.credits.any(credit => {
-      credit.top_up > 0 and credit.legs.booked.any(booking => booking.rated.leg.flight() == flight)
+      credit.top_up > 0 and credit.legs.booked.any(booking => booking.rated.leg == leg)
     })
 }
 
+// The files can't tell a codeshare from two airlines' flights on one route and day.
+spec fn is_one_flight(a: Leg, b: Leg) -> Bool {
+  a.date == b.date
+    and a.origin == b.origin
+    and if a.carrier == b.carrier { a.number == b.number } else { a.destination == b.destination }
+}
+
 spec fn share_a_flight(a: Comparison, b: Comparison) -> Bool {
-  a.trip.member == b.trip.member
-    and any flight: Flight { earns_in(a, flight) and earns_in(b, flight) }
+  a.trip.member == b.trip.member and any ours: Leg {
+    earns_in(a, ours) and any theirs: Leg { earns_in(b, theirs) and is_one_flight(ours, theirs) }
+  }
 }
 
 pub spec fn has_overlap(comparisons: [Comparison]) -> Bool {
@@ -31,10 +39,7 @@ pub spec fn has_overlap(comparisons: [Comparison]) -> Bool {
 // A top-up can pay for a leg that the passenger changed, if it shares a replacement with a forced
 // one.
 fn earning_legs(compared: Comparison) -> List<Leg> {
-  claim every leg in result { earns_in(compared, leg.flight()) }
-  claim every flight: Flight {
-    if earns_in(compared, flight) { result.any(leg => leg.flight() == flight) }
-  }
+  claim every leg: Leg { result.has(leg) == earns_in(compared, leg) }
 
   taken_away = compared.trip.booked
     .filter(booking => booking.changed_by == :airline)
@@ -47,20 +52,23 @@ fn earning_legs(compared: Comparison) -> List<Leg> {
 }
 
 pub fn check_overlaps(comparisons: [Comparison]) {
-  // **Credited once.** A flight earns in only one of a member's trips.
+  // **Credited once.** A flight earns in only one of a member's trips, under any airline's number.
   claim fails == has_overlap(comparisons)
 
   var credited = Set<(Member, Flight)>()
   for at, compared in comparisons {
     invariant every j in 0..at {
-      every flight: Flight {
-        if earns_in(comparisons[j], flight) { credited.has((comparisons[j].trip.member, flight)) }
+      every leg: Leg {
+        if earns_in(comparisons[j], leg) {
+          credited.has((comparisons[j].trip.member, leg.flight()))
+        }
       }
     }
 
     invariant every key in credited {
       any j in 0..at {
-        comparisons[j].trip.member == key.0 and earns_in(comparisons[j], key.1)
+        comparisons[j].trip.member == key.0
+          and any leg: Leg { earns_in(comparisons[j], leg) and leg.flight() == key.1 }
       }
     }
 
