@@ -18,9 +18,6 @@
     only BOS-ORD-SFO flown, the journeys seem to meet in Chicago, and 3,482 miles are topped up.
   - A weekly commute that's moved by a week. The flights that it shares with the booking cover
     themselves, so the first week is topped up as canceled, and the last also earns as added.
-- **Should two trips be refused if one member flies the same route on the same date in both?** If
-  the flight numbers differ, both earn. So a codeshare that each partner files as its own trip is
-  credited twice. Refusing them would also refuse a member who really flew the route twice.
 - **Should a return to another airport of the same city allow a route to be repeated that day?**
   LGA-BOS, BOS-JFK, LGA-BOS is taken for a codeshare, and the file is refused, even if it was flown
   as booked. Allowing it would mean trusting Python's cities in that check.
@@ -34,6 +31,7 @@
 4. If I flew what I booked, I get exactly the old award.
 5. The new award is never less than the old one.
 6. Changes that I chose myself earn just what I flew.
+7. One flight never earns in two of my trips, even under two airlines' numbers.
 
 ## Other rules
 - A booked leg is valued by the chart for its booked date, and a flown leg by the one for its flown
@@ -46,9 +44,10 @@
 - Half a mile rounds up, in the base and in each bonus. The minimum is base miles, so it earns bonuses.
 - A member has one status for the whole trip.
 - A flight is its date, carrier, number and origin. It can earn in only one of a member's trips,
-  whether it was flown, the airline took it away, or a top-up pays for it.
+  whether it was flown, the airline took it away, or a top-up pays for it. The refusal names the
+  trip that comes later in the file.
 - Within one trip, a route that's repeated on one day, with no return to its origin in between, is
-  refused as a codeshare that both partners reported. Across trips, flights are told apart by number.
+  refused as a codeshare that both partners reported.
 - Dates are local, so a leg may be dated one day before an earlier one, for the date line.
 - Also refused: a leg that lands where it took off, flights that were booked in one order and flown
   in another, two charts for one carrier and date, an unknown airport or JSON name, and the year 0.

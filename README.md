@@ -60,6 +60,13 @@ journeys reach or leave the same city, and each piece is one replacement. Close 
 unless the whole trip has moved and the distances fit better. If the member was sent to the wrong
 city, the journeys are also split where they stop over.
 
+## Limits
+**The files can't tell a codeshare from two flights.** So in two trips of one member, legs with the
+same date, origin and destination airports, and different carriers, count as one flight. If both
+would earn, the file is refused. Two flight numbers of one carrier are still two flights. If you
+really flew a route twice in a day, on two airlines, list both flights in one trip, with the return
+between them.
+
 ## What's proved
 The proofs start from the charts and trips as they were read, and from Python's answers. They stop
 at the awards, before those are laid out as text.
@@ -83,7 +90,7 @@ rounded percent of the base alone.
   a leg that lands where it took off, or goes back by more than a day.
 - A change that doesn't say who made it, and flights that were booked and flown in different orders.
 - A flight that would earn in two of a member's trips, whether it was flown, the airline took it
-  away, or a top-up pays for it. A codeshare with a different number in each trip counts as two.
+  away, or a top-up pays for it. Two airlines' legs with one date and route count as one flight.
 
 The report isn't started until every trip has been compared and has passed them all.
 

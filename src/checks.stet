@@ -1,7 +1,7 @@
 // Refuses records that can't be right, or that would credit a flight twice.
 import time
 import ./charts { Chart }
-import ./legs { Airport, Date, Leg }
+import ./legs { Airport, DatedRoute, Leg }
 import ./trips { Trip }
 
 pub data RepeatedChart { chart: Chart }
@@ -58,30 +58,24 @@ spec fn has_codeshare(journey: [Leg]) -> Bool {
   any at, leg in journey { is_codeshare(journey[..at], leg) }
 }
 
-data DatedRoute { date: Date, origin: Airport, destination: Airport }
-
-fn dated_route(leg: Leg) -> DatedRoute {
-  DatedRoute { date: leg.date, origin: leg.origin, destination: leg.destination }
-}
-
 fn first_codeshare(journey: [Leg]) -> Size? {
   claim (result is not none) == has_codeshare(journey)
 
   // These say where the latest leg is, on each route and into each airport.
   var departures = Map<DatedRoute, Size>(), arrivals = Map<Airport, Size>()
   for at, leg in journey {
-    invariant every route, i in departures { i < at and dated_route(journey[i]) == route }
+    invariant every route, i in departures { i < at and journey[i].dated_route() == route }
     invariant every airport, i in arrivals { i < at and journey[i].destination == airport }
-    invariant every i in 0..at { (departures.get(dated_route(journey[i])) else -1) >= i }
+    invariant every i in 0..at { (departures.get(journey[i].dated_route()) else -1) >= i }
     invariant every i in 0..at { (arrivals.get(journey[i].destination) else -1) >= i }
     invariant every i in 0..at { not is_codeshare(journey[..i], journey[i]) }
 
-    if departures.get(dated_route(leg)) is some(left) {
+    if departures.get(leg.dated_route()) is some(left) {
       has_returned = arrivals.get(leg.origin) is some(back) and back > left
       if not has_returned { return at }
     }
 
-    departures[dated_route(leg)] = at
+    departures[leg.dated_route()] = at
     arrivals[leg.destination] = at
   }
 

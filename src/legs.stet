@@ -45,3 +45,10 @@ pub proof fn flights_are_told_apart(a: Leg, b: Leg) {
       and a.number == b.number
       and a.origin == b.origin)
 }
+
+// This is what a codeshare's flight numbers have in common.
+pub data DatedRoute { date: Date, origin: Airport, destination: Airport }
+
+pub fn Leg.dated_route(self) -> DatedRoute {
+  DatedRoute { date: @date, origin: @origin, destination: @destination }
+}

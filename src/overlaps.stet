@@ -3,7 +3,7 @@
 // This comes after the awards, since only they show which booked legs a top-up pays for.
 import ./checks { BadLeg }
 import ./comparison { Comparison }
-import ./legs { Flight, Leg }
+import ./legs { Carrier, DatedRoute, Flight, Leg }
 import ./trips { Member }
 
 // The leg was flown on this trip, or the airline took it away, or a top-up pays for it.
@@ -24,10 +24,13 @@ spec fn is_one_flight(a: Leg, b: Leg) -> Bool {
     and if a.carrier == b.carrier { a.number == b.number } else { a.destination == b.destination }
 }
 
+// The trip earns for this leg's flight, under its number or another.
+spec fn earns_for(compared: Comparison, leg: Leg) -> Bool {
+  any earning: Leg { earns_in(compared, earning) and is_one_flight(leg, earning) }
+}
+
 spec fn share_a_flight(a: Comparison, b: Comparison) -> Bool {
-  a.trip.member == b.trip.member and any ours: Leg {
-    earns_in(a, ours) and any theirs: Leg { earns_in(b, theirs) and is_one_flight(ours, theirs) }
-  }
+  a.trip.member == b.trip.member and any leg: Leg { earns_in(a, leg) and earns_for(b, leg) }
 }
 
 pub spec fn has_overlap(comparisons: [Comparison]) -> Bool {
@@ -51,24 +54,45 @@ fn earning_legs(compared: Comparison) -> List<Leg> {
   compared.trip.flown + taken_away + topped_up
 }
 
+// What has earned so far: the flights, and the carriers on each day's routes.
+type Credited {
+  flights: Set<(Member, Flight)> = Set(),
+  carriers: Map<(Member, DatedRoute), List<Carrier>> = Map(),
+}
+
+fn Credited.has(self, member: Member, leg: Leg) -> Bool {
+  if @flights.has((member, leg.flight())) { return true }
+
+  carriers = @carriers.get((member, leg.dated_route())) else return false
+  carriers.any(carrier => carrier != leg.carrier)
+}
+
+fn Credited.add(edit self, member: Member, legs: [Leg]) {
+  claim every anyone: Member {
+    every other: Leg {
+      @has(anyone, other)
+        == ((old self).has(anyone, other)
+          or (anyone == member and legs.any(leg => is_one_flight(other, leg))))
+    }
+  }
+
+  for leg in legs {
+    @flights.add((member, leg.flight()))
+    @carriers.get_or_insert((member, leg.dated_route()), []).push_unique(leg.carrier)
+  }
+}
+
 pub fn check_overlaps(comparisons: [Comparison]) {
   // **Credited once.** A flight earns in only one of a member's trips, under any airline's number.
   claim fails == has_overlap(comparisons)
 
-  var credited = Set<(Member, Flight)>()
+  var credited = Credited {}
   for at, compared in comparisons {
-    invariant every j in 0..at {
+    invariant every member: Member {
       every leg: Leg {
-        if earns_in(comparisons[j], leg) {
-          credited.has((comparisons[j].trip.member, leg.flight()))
+        credited.has(member, leg) == any j in 0..at {
+          comparisons[j].trip.member == member and earns_for(comparisons[j], leg)
         }
-      }
-    }
-
-    invariant every key in credited {
-      any j in 0..at {
-        comparisons[j].trip.member == key.0
-          and any leg: Leg { earns_in(comparisons[j], leg) and leg.flight() == key.1 }
       }
     }
 
@@ -76,10 +100,10 @@ pub fn check_overlaps(comparisons: [Comparison]) {
 
     trip = compared.trip
     earning = earning_legs(compared)
-    if earning.first_where(leg => credited.has((trip.member, leg.flight()))) is some(leg) {
+    if earning.first_where(leg => credited.has(trip.member, leg)) is some(leg) {
       fail BadLeg { trip: trip.name, leg, fault: :other_trip }
     }
 
-    credited.extend(earning.map(leg => (trip.member, leg.flight())))
+    credited.add(trip.member, earning)
   }
 }

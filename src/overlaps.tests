@@ -1,4 +1,4 @@
-import ./checks { Fault }
+import ./checks { Fault, check_trips }
 import ./comparison { compare }
 import ./helpers { test_charts, trip }
 import ./trips { Trip }
@@ -26,7 +26,7 @@ test "a flight is its date, carrier, number and origin" {
     expect fault_in([flown, trip("", same)]) == :other_trip
   }
 
-  for other in ["2 ZA1 JFK-LAX", "1 ZB1 JFK-LAX", "1 ZA2 JFK-LAX", "1 ZA1 EWR-LAX"] {
+  for other in ["2 ZA1 JFK-LAX", "1 ZB1 JFK-SFO", "1 ZA2 JFK-LAX", "1 ZA1 EWR-LAX"] {
     expect fault_in([flown, trip("", other)]) is none
   }
 }
@@ -41,4 +41,33 @@ test "a leg that the passenger changed can't earn again once a top-up has paid f
   // An upgrade needs no top-up, and a skipped leg that stands alone gets none.
   expect fault_in([trip(booked, "1 ZA3 JFK-LAX first"), flown_later]) is none
   expect fault_in([trip(booked, "1 ZA3 JFK-MIA"), flown_later]) is none
+}
+
+test "two airlines' legs on one day and route are one flight, however each of them earns" {
+  earning = [
+    trip("", "1 ZA1 JFK-LAX"),
+    trip("1 ZA1 JFK-LAX / airline", ""),
+    trip("1 ZA2 BOS-JFK / airline, 1 ZA1 JFK-LAX / passenger", "1 ZA3 BOS-LAX"),
+  ]
+
+  ours = each(earning)
+  for partner in [trip("", "1 ZB7 JFK-LAX first"), trip("1 ZB1 JFK-LAX / airline", "")] {
+    expect fault_in([ours, partner]) == :other_trip
+    expect fault_in([partner, ours]) == :other_trip
+  }
+
+  for other in ["2 ZB7 JFK-LAX", "1 ZB7 EWR-LAX", "1 ZB7 JFK-SFO", "1 ZB7 LAX-JFK"] {
+    expect fault_in([ours, trip("", other)]) is none
+  }
+}
+
+test "one trip may have a route on two airlines, and then no other trip may have it on either" {
+  twice = "1 ZA1 JFK-BOS, 1 ZA2 BOS-JFK, 1 ZB7 JFK-BOS"
+  both = each(trip(twice, twice), trip("1 ZA1 JFK-BOS / airline", "1 ZB7 JFK-BOS"))
+  check_trips([both])
+  expect fault_in([both]) is none
+
+  other = trip("", each("1 ZA3 JFK-BOS", "1 ZB9 JFK-BOS"))
+  expect fault_in([both, other]) == :other_trip
+  expect fault_in([other, both]) == :other_trip
 }
