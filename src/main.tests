@@ -207,3 +207,58 @@ test "another number, member or day, or a leg that was given up, isn't a codesha
     """
   expect_report(partner_charts, all_trips, stdout)
 }
+
+test "a leg that the passenger gave up isn't paid in full" with scenarios {
+  booked = "1 ZA1 BOS-JFK / airline, 1 ZA2 JFK-SYD first / passenger"
+  stdout = """
+    Gave up Sydney (member M1, basic)
+                Date        Flight  Route    Cabin    Distance   Base  +Cabin  +Status   Miles
+      rerouted and cabin changed, by the airline and the passenger:
+        booked  2026-03-01  ZA 1    BOS-JFK  economy       187    500       0        0     500
+        booked  2026-03-01  ZA 2    JFK-SYD  first       9,950  9,950   9,950        0  19,900
+        flown   2026-03-01  ZA 5    BOS-ORD  economy       864    864       0        0     864
+        top-up                                                                             500
+      Old award 864, new award 1,364
+
+    Change    Old award  New award  Gain
+    rerouted        864      1,364   500
+    Total           864      1,364   500
+
+    """
+  expect_report(partner_charts, [named("Gave up Sydney", booked, "1 ZA5 BOS-ORD")], stdout)
+}
+
+test "a top-up is the shortfall, up to the airline's legs with their bonuses" with scenarios {
+  flown = "1 ZA5 JFK-LAX"
+  under = trip("1 ZA1 JFK-MIA / airline, 1 ZA2 MIA-LAX / passenger", flown, :gold)
+  over = trip("1 ZA1 JFK-MIA / airline, 1 ZA2 MIA-LAX first / passenger", flown, :gold)
+  all_trips = [
+    Trip { ..under, name: "Under the cap" },
+    Trip { ..over, name: "At the cap", member: "M2" },
+  ]
+  stdout = """
+    Under the cap (member M1, gold)
+                Date        Flight  Route    Cabin    Distance   Base  +Cabin  +Status  Miles
+      rerouted, by the airline and the passenger:
+        booked  2026-03-01  ZA 1    JFK-MIA  economy     1,092  1,092       0      546  1,638
+        booked  2026-03-01  ZA 2    MIA-LAX  economy     2,338  2,338       0    1,169  3,507
+        flown   2026-03-01  ZA 5    JFK-LAX  economy     2,469  2,469       0    1,235  3,704
+        top-up                                                                          1,441
+      Old award 3,704, new award 5,145
+
+    At the cap (member M2, gold)
+                Date        Flight  Route    Cabin    Distance   Base  +Cabin  +Status  Miles
+      rerouted and cabin changed, by the airline and the passenger:
+        booked  2026-03-01  ZA 1    JFK-MIA  economy     1,092  1,092       0      546  1,638
+        booked  2026-03-01  ZA 2    MIA-LAX  first       2,338  2,338   2,338    1,169  5,845
+        flown   2026-03-01  ZA 5    JFK-LAX  economy     2,469  2,469       0    1,235  3,704
+        top-up                                                                          1,638
+      Old award 3,704, new award 5,342
+
+    Change    Old award  New award   Gain
+    rerouted      7,408     10,487  3,079
+    Total         7,408     10,487  3,079
+
+    """
+  expect_report(partner_charts, all_trips, stdout)
+}
