@@ -10,6 +10,11 @@ pub spec fn miles_owed(legs: [RatedBooking]) -> Int {
   legs.sum(leg => if leg.changed_by == :passenger { 0 } else { leg.rated.miles() })
 }
 
+// What the booked legs that the airline changed would have earned.
+pub spec fn miles_taken(legs: [RatedBooking]) -> Int {
+  legs.sum(leg => if leg.changed_by == :airline { leg.rated.miles() } else { 0 })
+}
+
 // The guarantee is lost only if the passenger changed every booked leg in the match.
 fn is_guaranteed(booked: [RatedBooking]) -> Bool { booked.any(leg => leg.changed_by != :passenger) }
 
@@ -21,6 +26,9 @@ pub type Credit { pub readonly legs: Match, pub readonly top_up: Int, pub readon
   claim if @legs.booked.any(leg => leg.changed_by == :airline) {
     @miles >= miles_booked(@legs.booked)
   }
+
+  // A top-up is never more than the airline took away.
+  claim @top_up <= miles_taken(@legs.booked)
 
   // **Chosen changes** earn just what was flown.
   claim if @legs.booked.all(leg => leg.changed_by == :passenger) { @top_up == 0 }
