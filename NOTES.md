@@ -4,11 +4,6 @@
 - **Does a leg that the airline canceled, and nothing replaced, still earn?** The spec says that a
   forced change never earns less than the booking, so it does. A refunded leg shouldn't, but the
   program knows nothing of refunds: leave such a leg out of the booking.
-- **What if one replacement covers a leg that the airline changed and one that the passenger
-  changed?** Its flights can't be shared out between the two, so all of it counts as forced.
-  Otherwise the passenger's own flights could use up what the airline owes. This is the one
-  exception to rule 6. It has no cap: if the airline changed BOS-JFK and the passenger gave up
-  JFK-SYD in first class, a flight from Boston to Chicago is topped up by 19,536 miles.
 - **Should a flown leg say which booked legs it replaces?** The files don't, so the program guesses,
   and a wrong guess changes a top-up without warning. These still go wrong:
   - A short stay in the wrong city, with a connection. With BOS-ORD-LAX booked and LAX-BOS two days
@@ -25,12 +20,14 @@
   both. A detour on the way out doesn't pay for a downgrade on the way home.
 
 ## Rules that must always hold
-1. A change that the airline forced on me never earns less than my booking would have.
+1. A top-up is never more than the legs that the airline changed would have earned, and their
+   replacement never earns less than those legs would have.
 2. Each leg that I flew is credited once: never twice, and never left out.
 3. Bonuses never earn further bonuses.
 4. If I flew what I booked, I get exactly the old award.
 5. The new award is never less than the old one.
-6. Changes that I chose myself earn just what I flew.
+6. Changes that I chose myself earn just what I flew, unless they share a replacement with a forced
+   one.
 7. One flight never earns in two of my trips, even under two airlines' numbers.
 
 ## Other rules
@@ -46,6 +43,7 @@
 - A flight is its date, carrier, number and origin. It can earn in only one of a member's trips,
   whether it was flown, the airline took it away, or a top-up pays for it. The refusal names the
   trip that comes later in the file.
+- A top-up counts as paying for every booked leg in its replacement, even when it's capped.
 - Within one trip, a route that's repeated on one day, with no return to its origin in between, is
   refused as a codeshare that both partners reported.
 - Dates are local, so a leg may be dated one day before an earlier one, for the date line.

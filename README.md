@@ -60,6 +60,9 @@ journeys reach or leave the same city, and each piece is one replacement. Close 
 unless the whole trip has moved and the distances fit better. If the member was sent to the wrong
 city, the journeys are also split where they stop over.
 
+A replacement's top-up is what its flown legs fall short of all its booked legs, but never more than
+the booked legs that the airline changed would have earned, with their minimums and bonuses.
+
 ## Limits
 **The files can't tell a codeshare from two flights.** So in two trips of one member, legs with the
 same date, origin and destination airports, and different carriers, count as one flight. If both
@@ -76,12 +79,12 @@ its carrier's latest chart by its own date, and Python's distance for its route.
 rounded percent of the base alone.
 
 **A trip,** however its legs are lined up:
-- A replacement that the airline forced earns at least what its booked legs would have. The trip
+- A replacement earns at least what the legs that the airline changed in it would have. The trip
   earns at least what all its booked legs would have, apart from those that the passenger changed.
-- Only a replacement that covers a leg which the airline changed is topped up, and that's for all
-  the legs that it covers. The rest earn just what was flown, and so does a trip that was flown as
-  booked.
-- A top-up makes up the booked miles and no more, so it earns no bonus.
+- A top-up is exactly what the rule above gives. So it earns no bonus, and it's never more than the
+  legs that the airline changed would have earned.
+- Only a replacement that covers a leg which the airline changed is topped up. The rest earn just
+  what was flown, and so does a trip that was flown as booked.
 - Each flown leg is credited exactly once, and each booked leg is covered exactly once.
 
 **The checks** of the charts and trips refuse exactly these:

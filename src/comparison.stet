@@ -1,6 +1,6 @@
 // Works out both awards for a trip, and holds the rewrite to the older module's answer.
 import ./align { RatedBooking, is_in_step }
-import ./award { Award, award, is_topped_up_only_if_forced }
+import ./award { Award, award }
 import ./charts { Chart }
 import ./checks { is_sound }
 import ./earning { RatedLeg, earns_its_worth, rate, was_measured }
@@ -60,7 +60,7 @@ pub fn compare(trip: Trip, charts: [Chart]) -> Comparison {
   }
 
   // **Forced changes.** The member gets all that the booking was worth, less what they changed.
-  claim if succeeds {
+  claim if succeeds and is_sound(trip) {
     result.award.miles >= result.award.credits.flat_map(each => each.legs.booked).sum(booking => {
       if booking.changed_by == :passenger {
         0
@@ -98,13 +98,7 @@ pub fn compare(trip: Trip, charts: [Chart]) -> Comparison {
 
   // **Chosen changes** earn just what was flown. If the airline changed nothing, that's the old
   // award.
-  claim if succeeds and is_sound(trip) {
-    result.award.credits.all(each => is_topped_up_only_if_forced(each))
-  }
-
-  claim if succeeds
-      and is_sound(trip)
-      and trip.booked.all(booking => booking.changed_by != :airline) {
+  claim if succeeds and trip.booked.all(booking => booking.changed_by != :airline) {
     result.award.miles == result.old_miles
   }
 

@@ -64,9 +64,16 @@ test "a canceled leg gives no guarantee to a return that the passenger skipped" 
   expect awards("1 ZA1 JFK-LAX / airline, 8 ZA2 LAX-JFK / passenger", "") == (0, 2469)
 }
 
-test "one replacement for a forced and a chosen change counts as forced" {
+test "one replacement for a forced and a chosen change is topped up for both, under the cap" {
   expect awards("1 ZA1 JFK-MIA / airline, 1 ZA2 MIA-LAX / passenger", "1 ZA3 JFK-LAX")
     == (2469, 3430)
+}
+
+test "the cap is all the airline's legs in the replacement, and nothing if they'd earn nothing" {
+  given_up = "1 ZA3 MIA-SYD first / passenger"
+  expect awards("1 ZA1 BOS-JFK / airline, 1 ZA2 JFK-MIA / airline, {given_up}", "1 ZA5 BOS-ORD")
+    == (864, 864 + 500 + 1092)
+  expect awards("1 ZX1 BOS-MIA / airline, {given_up}", "1 ZA5 BOS-ORD") == (864, 864)
 }
 
 // The model builds a tour one stage at a time, so it knows which legs replaced which without lining

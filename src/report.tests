@@ -135,9 +135,14 @@ test "a trip's rows add up to its awards" (plan: Plan) {
 }
 
 test "a top-up is what the airline's change would have cost" (plan: Plan) {
-  for group in printed(plan.trip()).groups {
+  given = plan.trip()
+  taken_away = given.booked
+    .filter(booking => booking.changed_by == :airline)
+    .map(booking => python_row(booking.leg.value, plan.status))
+  for group in printed(given).groups {
     lost = max(group.booked.sum(row => row.miles) - group.miles_flown(), 0)
-    expect group.top_up == if group.heading.contains("by the airline") { lost } else { 0 }
+    cap = group.booked.filter(row => taken_away.has(row)).sum(row => row.miles)
+    expect group.top_up == if group.heading.contains("by the airline") { min(lost, cap) } else { 0 }
   }
 }
 
