@@ -262,3 +262,31 @@ test "a top-up is the shortfall, up to the airline's legs with their bonuses" wi
     """
   expect_report(partner_charts, all_trips, stdout)
 }
+
+test "a shuttle can be flown again after a return to another airport of its city" with scenarios {
+  shuttle = as_booked("Shuttle", "1 ZA1 LGA-BOS, 1 ZA2 BOS-JFK, 1 ZA3 LGA-BOS")
+  stdout = """
+    Shuttle (member M1, basic)
+               Date        Flight  Route    Cabin    Distance  Base  +Cabin  +Status  Miles
+      as booked:
+        flown  2026-03-01  ZA 1    LGA-BOS  economy       184   500       0        0    500
+      as booked:
+        flown  2026-03-01  ZA 2    BOS-JFK  economy       187   500       0        0    500
+      as booked:
+        flown  2026-03-01  ZA 3    LGA-BOS  economy       184   500       0        0    500
+      Old award 1,500, new award 1,500
+
+    Change     Old award  New award  Gain
+    as booked      1,500      1,500     0
+    Total          1,500      1,500     0
+
+    """
+  expect_report(partner_charts, [shuttle], stdout)
+}
+
+test "a shuttle can't be flown again without a return to its city" with scenarios {
+  never_home = as_booked("Never home", "1 ZA1 LGA-BOS, 1 ZA2 BOS-DCA, 1 ZA3 LGA-BOS")
+  message =
+    "trips: Never home: 2026-03-01 ZA 3 LGA-BOS repeats an earlier leg under another flight number"
+  expect_refusal(partner_charts, json.encode([never_home]), message)
+}
