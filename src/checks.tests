@@ -45,3 +45,38 @@ test "impossible journeys are refused" {
   expect fault("", "1 ZA1 JFK-JFK") == :goes_nowhere
   expect fault("1 ZA1 JFK-BOS, 1 ZA2 BOS-JFK", "1 ZA2 BOS-JFK, 1 ZA1 JFK-BOS") == :swapped
 }
+
+// The model walks from city to city, by any of their airports, so each journey can really be flown.
+table City   | airports: Str {
+  new_york   | "LGA JFK EWR"
+  washington | "DCA IAD"
+  boston     | "BOS"
+}
+
+fn City.airport(self, choice: u8) -> Text {
+  airports = @airports.words().list()
+  airports[choice % airports.size]
+}
+
+data Hop { to: City, leaves_by: u8, lands_at: u8 }
+
+test "a day's real journey is never refused, but any leg of it that's reported twice is" (
+  start: City,
+  hops: [Hop; 10],
+) {
+  var legs = List<Text>(), city = start
+  for number, hop in hops {
+    if hop.to == city { continue }
+
+    route = "{city.airport(hop.leaves_by)}-{hop.to.airport(hop.lands_at)}"
+    legs.push("1 ZA{number} {route}")
+    city = hop.to
+
+    journey = legs.join(",")
+    expect fault(journey, journey) is none
+
+    doubled = legs + ["1 ZB{number} {route}"]
+    expect fault(doubled.map(leg => "{leg} / airline").join(","), "") == :codeshare
+    expect fault("", doubled.join(",")) == :codeshare
+  }
+}
