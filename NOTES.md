@@ -13,9 +13,6 @@
     only BOS-ORD-SFO flown, the journeys seem to meet in Chicago, and 3,482 miles are topped up.
   - A weekly commute that's moved by a week. The flights that it shares with the booking cover
     themselves, so the first week is topped up as canceled, and the last also earns as added.
-- **Should a return to another airport of the same city allow a route to be repeated that day?**
-  LGA-BOS, BOS-JFK, LGA-BOS is taken for a codeshare, and the file is refused, even if it was flown
-  as booked. Allowing it would mean trusting Python's cities in that check.
 - **Is the guarantee for each change, or for the trip as a whole?** For each change, which gives
   both. A detour on the way out doesn't pay for a downgrade on the way home.
 
@@ -44,8 +41,9 @@
   whether it was flown, the airline took it away, or a top-up pays for it. The refusal names the
   trip that comes later in the file.
 - A top-up counts as paying for every booked leg in its replacement, even when it's capped.
-- Within one trip, a route that's repeated on one day, with no return to its origin in between, is
-  refused as a codeshare that both partners reported.
+- Within one trip, a route that's repeated on one day, with no return in between, is refused as a
+  codeshare that both partners reported. A return is a leg that lands at any airport of the origin's
+  city. The booked legs and the flown ones are each checked by themselves.
 - Dates are local, so a leg may be dated one day before an earlier one, for the date line.
 - Also refused: a leg that lands where it took off, flights that were booked in one order and flown
   in another, two charts for one carrier and date, an unknown airport or JSON name, and the year 0.

@@ -89,8 +89,8 @@ rounded percent of the base alone.
 
 **The checks** of the charts and trips refuse exactly these:
 - Two charts for one carrier and date.
-- A journey that lists a flight twice, repeats a route on one day with no return to its origin, has
-  a leg that lands where it took off, or goes back by more than a day.
+- A journey that lists a flight twice, repeats a route on one day with no return to its origin's
+  city in between, has a leg that lands where it took off, or goes back by more than a day.
 - A change that doesn't say who made it, and flights that were booked and flown in different orders.
 - A flight that would earn in two of a member's trips, whether it was flown, the airline took it
   away, or a top-up pays for it. Two airlines' legs with one date and route count as one flight.

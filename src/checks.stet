@@ -1,7 +1,8 @@
 // Refuses records that can't be right, or that would credit a flight twice.
 import time
 import ./charts { Chart }
-import ./legs { Airport, DatedRoute, Leg }
+import ./cities { Cities, cities_in }
+import ./legs { DatedRoute, Leg }
 import ./trips { Trip }
 
 pub data RepeatedChart { chart: Chart }
@@ -44,39 +45,44 @@ pub fn check_charts(charts: [Chart]) {
   }
 }
 
-// An earlier leg has this one's date and route, and the journey hasn't been back to its origin.
-spec fn is_codeshare(earlier: [Leg], leg: Leg) -> Bool {
+// An earlier leg has this one's date and route, and no leg in between lands in its origin's city.
+spec fn is_codeshare(earlier: [Leg], leg: Leg, cities: Cities) -> Bool {
   any at, twin in earlier {
     twin.date == leg.date
       and twin.origin == leg.origin
       and twin.destination == leg.destination
-      and every later in at + 1..earlier.size { earlier[later].destination != leg.origin }
+      and every later in at + 1..earlier.size {
+        cities.get(earlier[later].destination) != cities.get(leg.origin)
+      }
   }
 }
 
-spec fn has_codeshare(journey: [Leg]) -> Bool {
-  any at, leg in journey { is_codeshare(journey[..at], leg) }
+spec fn has_codeshare(journey: [Leg], cities: Cities) -> Bool {
+  any at, leg in journey { is_codeshare(journey[..at], leg, cities) }
 }
 
-fn first_codeshare(journey: [Leg]) -> Size? {
-  claim (result is not none) == has_codeshare(journey)
+fn first_codeshare(journey: [Leg], cities: Cities) -> Size? {
+  claim (result is not none) == has_codeshare(journey, cities)
 
-  // These say where the latest leg is, on each route and into each airport.
-  var departures = Map<DatedRoute, Size>(), arrivals = Map<Airport, Size>()
+  // These say where the latest leg is, on each route and into each city.
+  var departures = Map<DatedRoute, Size>(), arrivals = Map<Text?, Size>()
   for at, leg in journey {
     invariant every route, i in departures { i < at and journey[i].dated_route() == route }
-    invariant every airport, i in arrivals { i < at and journey[i].destination == airport }
+    invariant every city, i in arrivals { i < at and cities.get(journey[i].destination) == city }
     invariant every i in 0..at { (departures.get(journey[i].dated_route()) else -1) >= i }
-    invariant every i in 0..at { (arrivals.get(journey[i].destination) else -1) >= i }
-    invariant every i in 0..at { not is_codeshare(journey[..i], journey[i]) }
+    invariant every i in 0..at {
+      (arrivals.get(cities.get(journey[i].destination)) else -1) >= i
+    }
+
+    invariant every i in 0..at { not is_codeshare(journey[..i], journey[i], cities) }
 
     if departures.get(leg.dated_route()) is some(left) {
-      has_returned = arrivals.get(leg.origin) is some(back) and back > left
+      has_returned = arrivals.get(cities.get(leg.origin)) is some(back) and back > left
       if not has_returned { return at }
     }
 
     departures[leg.dated_route()] = at
-    arrivals[leg.destination] = at
+    arrivals[cities.get(leg.destination)] = at
   }
 
   none
@@ -84,7 +90,6 @@ fn first_codeshare(journey: [Leg]) -> Size? {
 
 pub spec fn is_possible(journey: [Leg]) -> Bool {
   journey.all_distinct(leg => leg.flight())
-    and not has_codeshare(journey)
     and journey.all(leg => leg.origin != leg.destination)
     and every at, leg in journey {
       every earlier in 0..at { time.days_between(leg.date, journey[earlier].date) <= 1 }
@@ -92,8 +97,8 @@ pub spec fn is_possible(journey: [Leg]) -> Bool {
 }
 
 // Checks a trip's booked legs, or its flown ones.
-fn check_journey(trip: Str, journey: [Leg]) {
-  claim succeeds == is_possible(journey)
+fn check_journey(trip: Str, journey: [Leg], cities: Cities) {
+  claim succeeds == (is_possible(journey) and not has_codeshare(journey, cities))
 
   if first_repeat(journey, leg => leg.flight()) is some(at) {
     fail BadLeg { trip, leg: journey[at], fault: :repeated }
@@ -111,7 +116,7 @@ fn check_journey(trip: Str, journey: [Leg]) {
     if leg.date > latest { latest = leg.date }
   }
 
-  if first_codeshare(journey) is some(at) {
+  if first_codeshare(journey, cities) is some(at) {
     fail BadLeg { trip, leg: journey[at], fault: :codeshare }
   }
 }
@@ -176,11 +181,19 @@ pub spec fn is_sound(trip: Trip) -> Bool {
 }
 
 pub fn check_trips(trips: [Trip]) {
-  claim succeeds == trips.all(trip => is_sound(trip))
+  claim any cities_in(asked) returned known {
+    asked == trips
+      and succeeds == trips.all(trip => {
+        is_sound(trip)
+          and not has_codeshare(trip.booked.map(booking => booking.leg.value), known)
+          and not has_codeshare(trip.flown, known)
+      })
+  }
 
+  cities = cities_in(trips)
   for trip in trips {
-    check_journey(trip.name, trip.booked_legs())
-    check_journey(trip.name, trip.flown)
+    check_journey(trip.name, trip.booked_legs(), cities)
+    check_journey(trip.name, trip.flown, cities)
     check_changes(trip)
   }
 }

@@ -27,6 +27,15 @@ test "other departures in between don't hide a leg that both partners report" {
   expect fault(booked, "") == :codeshare
 }
 
+test "only a leg between the two, in the same list, is a return" {
+  expect fault("", "1 ZA1 LGA-JFK, 1 ZB9 LGA-JFK") == :codeshare
+  expect fault("", "1 ZA2 BOS-JFK, 1 ZA1 LGA-BOS, 1 ZB9 LGA-BOS, 1 ZA4 BOS-EWR") == :codeshare
+
+  shuttle = "1 ZA1 LGA-BOS, 1 ZA2 BOS-JFK / airline, 1 ZA3 LGA-BOS"
+  expect fault(shuttle, "1 ZA1 LGA-BOS, 1 ZA3 LGA-BOS") == :codeshare
+  expect fault(shuttle, "1 ZA1 LGA-BOS, 1 ZA4 BOS-EWR, 1 ZA3 LGA-BOS") is none
+}
+
 test "dates go back only as far as the date line takes them" {
   expect fault("", "2 ZA1 HND-HNL, 1 ZA2 HNL-LAX") is none
   expect fault("", "3 ZA1 HND-HNL, 1 ZA2 HNL-LAX") == :out_of_order

@@ -290,3 +290,8 @@ test "a shuttle can't be flown again without a return to its city" with scenario
     "trips: Never home: 2026-03-01 ZA 3 LGA-BOS repeats an earlier leg under another flight number"
   expect_refusal(partner_charts, json.encode([never_home]), message)
 }
+
+test "a shuttle from an unknown airport is refused for that airport" with scenarios {
+  lost = as_booked("Lost", "1 ZA1 QQQ-BOS, 1 ZA2 BOS-QQQ, 1 ZA3 QQQ-BOS")
+  expect_refusal(partner_charts, json.encode([lost]), "Lost: QQQ isn't a known airport")
+}
