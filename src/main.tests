@@ -1,6 +1,7 @@
 // These tests run the real main, with the real Python, on a simulated machine.
 import server/scenarios { CommandResult, run_command }
-import ./helpers { trip }
+import ./charts { Percent }
+import ./helpers { chart, trip }
 import ./legacy { Legacy }
 
 const one_chart = `
@@ -294,4 +295,72 @@ test "a shuttle can't be flown again without a return to its city" with scenario
 test "a shuttle from an unknown airport is refused for that airport" with scenarios {
   lost = as_booked("Lost", "1 ZA1 QQQ-BOS, 1 ZA2 BOS-QQQ, 1 ZA3 QQQ-BOS")
   expect_refusal(partner_charts, json.encode([lost]), "Lost: QQQ isn't a known airport")
+}
+
+test "a booked leg has its own date's chart, whatever was flown" with scenarios {
+  // Day 123 is the first of July.
+  all_charts = [chart("ZA", -58, 75), chart("ZA", 123, 100)]
+  booked = "123 ZA1 JFK-LAX / airline"
+  all_trips = [
+    named("A day early", booked, "122 ZA1 JFK-LAX"),
+    Trip { ..named("Never left", booked, ""), member: "M2" },
+  ]
+
+  stdout = """
+    A day early (member M1, basic)
+                Date        Flight  Route    Cabin    Distance   Base  +Cabin  +Status  Miles
+      rescheduled, by the airline:
+        booked  2026-07-01  ZA 1    JFK-LAX  economy     2,469  2,469       0        0  2,469
+        flown   2026-06-30  ZA 1    JFK-LAX  economy     2,469  1,852       0        0  1,852
+        top-up                                                                            617
+      Old award 1,852, new award 2,469
+
+    Never left (member M2, basic)
+                Date        Flight  Route    Cabin    Distance   Base  +Cabin  +Status  Miles
+      canceled, by the airline:
+        booked  2026-07-01  ZA 1    JFK-LAX  economy     2,469  2,469       0        0  2,469
+        top-up                                                                          2,469
+      Old award 0, new award 2,469
+
+    Change       Old award  New award   Gain
+    rescheduled      1,852      2,469    617
+    canceled             0      2,469  2,469
+    Total            1,852      4,938  3,086
+
+    """
+  expect_report(json.encode(all_charts), all_trips, stdout)
+}
+
+// There are few carriers and days, so that each chart is likely to matter to some leg.
+table Line | code: Str {
+  own      | "ZA"
+  partner  | "ZB"
+}
+
+type Day = Int where 1 <= it <= 5
+data Slot { line: Line, day: Day }
+data Rebooking { booked: Slot, flown: Slot? }
+
+fn Slot.leg(self, number: Int) -> Text { "{@day} {@line.code}{number} JFK-LAX" }
+
+test "every chart in the file reaches every trip" (
+  rates: Map<Slot, Percent>,
+  rebookings: [Rebooking; 4],
+) with scenarios {
+  all_charts = rates.map((start, economy) => chart(start.line.code, start.day, economy))
+  var all_trips = List<Trip>(), expected = List<Text>()
+  for at, rebooking in rebookings {
+    flown = rebooking.flown.map(slot => slot.leg(2)) else ""
+    given = Trip { ..trip("{rebooking.booked.leg(1)} / airline", flown), member: "M{at}" }
+    old_miles = Legacy.award(given.flown, :basic, all_charts)
+    new_miles = max(old_miles, Legacy.award(given.booked_legs(), :basic, all_charts))
+    expected.push("  Old award {old_miles.with_commas()}, new award {new_miles.with_commas()}")
+    all_trips.push(given)
+  }
+
+  with_files(json.encode(all_charts), json.encode(all_trips), () => {
+    report_text = run_command("charts trips").stdout
+    awards = report_text.lines().filter(line => line.starts_with("  Old award"))
+    expect awards.map(line => copy line) == expected
+  })
 }
