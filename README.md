@@ -74,6 +74,9 @@ between them.
 The proofs start from the charts and trips as they were read, and from Python's answers. They stop
 at the awards, before those are laid out as text.
 
+**The charts** that each trip is compared by are all those that were decoded from the charts file,
+unchanged.
+
 **A leg,** booked or flown, earns just what the rule above gives for its cabin, the member's status,
 its carrier's latest chart by its own date, and Python's distance for its route. Each bonus is a
 rounded percent of the base alone.
@@ -118,8 +121,8 @@ A trip is also refused if Python doesn't know one of its airports.
 - The report. On generated trips, the printed figures are read back: each leg's have to match
   Python's, the rows have to add up to the awards, and the totals to the trips and to the Total. Its
   wording and layout are compared with fixed examples.
-- Reading the files, passing the charts on to each trip and the awards on to the report, the error
-  messages and the exit codes.
+- Decoding the files' JSON, passing the trips on to the checks and the awards on to the report, the
+  error messages and the exit codes.
 
 200,000 trips (160 MB) took 1.3 GB, and 16 seconds with 5 charts or 26 with 500. Lining up one trip
 is quadratic in its changed legs: 10,000 booked and 5,000 flown took a second and 230 MB.

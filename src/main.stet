@@ -32,6 +32,14 @@ type Failure { cause: Cause, message: Text }
 
 // Unknown names are refused, since a misspelled one would cost someone miles without a word.
 fn read_list<T: Json + Owned>(file: cli.File) -> List<T> {
+  claim if succeeds {
+    any io.read(path, _) returned contents {
+      identical(path, file.path()) and any json.decode_strict<List<T>>(text, _, _) returned list {
+        text == contents and identical(list, result)
+      }
+    }
+  }
+
   source = io.read(file.path()) catch e {
     fail Failure { cause: :unreadable, message: "{e.unquoted()}" }
   }
@@ -66,6 +74,13 @@ fn run(options: Options) {
   // Only trips and charts that passed their checks are compared, as compare's claims need.
   claim before comparison.compare(trip, given_charts) {
     checks.is_sound(trip) and given_charts.all_distinct(chart => (chart.carrier, chart.since))
+  }
+
+  // Each trip is compared by all the charts in the file, just as they were read.
+  claim before comparison.compare(_, given_charts) {
+    any read_list<Chart>(file) returned in_file {
+      identical(file, options.charts) and given_charts == in_file
+    }
   }
 
   // Nothing is printed until every trip has been compared, and no flight earns in two of them.
