@@ -1,20 +1,7 @@
 # Notes
 
 ## Open questions
-- **Does a leg that the airline canceled, and nothing replaced, still earn?** The spec says that a
-  forced change never earns less than the booking, so it does. A refunded leg shouldn't, but the
-  program knows nothing of refunds: leave such a leg out of the booking.
-- **Should a flown leg say which booked legs it replaces?** The files don't, so the program guesses,
-  and a wrong guess changes a top-up without warning. These still go wrong:
-  - A short stay in the wrong city, with a connection. With BOS-ORD-LAX booked and LAX-BOS two days
-    later, BOS-SFO covers both ways. So a return that the passenger skipped is topped up, by 2,512
-    miles, or an upgrade on the way home pays for a downgrade on the way out.
-  - A way that wasn't flown, if the other way used its hub. With BOS-LAX and LAX-ORD-BOS booked, and
-    only BOS-ORD-SFO flown, the journeys seem to meet in Chicago, and 3,482 miles are topped up.
-  - A weekly commute that's moved by a week. The flights that it shares with the booking cover
-    themselves, so the first week is topped up as canceled, and the last also earns as added.
-- **Is the guarantee for each change, or for the trip as a whole?** For each change, which gives
-  both. A detour on the way out doesn't pay for a downgrade on the way home.
+None.
 
 ## Rules that must always hold
 1. A top-up is never more than the legs that the airline changed would have earned, and their
@@ -28,6 +15,12 @@
 7. One flight never earns in two of my trips, even under two airlines' numbers.
 
 ## Other rules
+- A leg that the airline canceled, and nothing replaced, earns what it would have. The program knows
+  nothing of refunds, so leave a refunded leg out of the booking.
+- The guarantee is for each change, and not only for the whole trip. A detour on the way out doesn't
+  pay for a downgrade on the way home.
+- Where the files don't say which flight replaced which, the lining up is a guess. README.md gives
+  the known shapes where it goes wrong.
 - A booked leg is valued by the chart for its booked date, and a flown leg by the one for its flown
   date. So a forced delay into a worse chart is topped up.
 - A journey stops over where its next leg leaves more than two days after the last one left, or

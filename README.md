@@ -70,6 +70,18 @@ would earn, the file is refused. Two flight numbers of one carrier are still two
 really flew a route twice in a day, on two airlines, list both flights in one trip, with the return
 between them.
 
+**The files don't say which flight replaced which,** so the lining up is a guess, and a wrong guess
+changes a top-up without warning. These shapes are known to go wrong (the miles are for a basic
+member in economy, by the sample charts):
+- A stay of two nights or less in the wrong city, with a connection. With BOS-ORD-LAX booked and
+  LAX-BOS two days later, BOS-SFO covers both ways. So a return that the passenger skipped is topped
+  up, by 2,512 miles, or an upgrade on the way home pays for a downgrade on the way out.
+- A way that wasn't flown, if the other way used its hub. With BOS-LAX and LAX-ORD-BOS booked, and
+  only BOS-ORD-SFO flown, the journeys seem to meet in Chicago. The top-up is 3,482 miles if the
+  airline changed both ways, and 2,605 if the passenger skipped the way home.
+- A weekly commute that's moved by a week. The flights that it shares with the booking cover
+  themselves, so the first week is topped up as canceled, and the last also earns as added.
+
 ## What's proved
 The proofs start from the charts and trips as they were read, and from Python's answers. They stop
 at the awards, before those are laid out as text.
@@ -117,7 +129,7 @@ A trip is also refused if Python doesn't know one of its airports.
 - Which booked legs a replacement covers. That's a best guess, which is compared with generated
   tours and round trips whose replacements are known, including trips that were postponed or sent to
   the wrong city. A wrong guess keeps the rules above, but it can change a top-up by thousands of
-  miles (NOTES.md has examples).
+  miles (see Limits).
 - The report. On generated trips, the printed figures are read back: each leg's have to match
   Python's, the rows have to add up to the awards, and the totals to the trips and to the Total. Its
   wording and layout are compared with fixed examples.
