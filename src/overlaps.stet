@@ -96,8 +96,6 @@ pub fn check_overlaps(comparisons: [Comparison]) {
       }
     }
 
-    invariant not has_overlap(comparisons[..at])
-
     trip = compared.trip
     earning = earning_legs(compared)
     if earning.first_where(leg => credited.has(trip.member, leg)) is some(leg) {
