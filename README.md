@@ -93,7 +93,7 @@ unchanged.
 its carrier's latest chart by its own date, and Python's distance for its route. Each bonus is a
 rounded percent of the base alone.
 
-**A trip,** however its legs are lined up:
+**A trip** that passes the checks below, however its legs are lined up:
 - A replacement earns at least what the legs that the airline changed in it would have. The trip
   earns at least what all its booked legs would have, apart from those that the passenger changed.
 - A top-up is exactly what the rule above gives. So it earns no bonus, and it's never more than the
