@@ -13,6 +13,10 @@ None.
 6. Changes that I chose myself earn just what I flew, unless they share a replacement with a forced
    one.
 7. One flight never earns in two of my trips, even under two airlines' numbers.
+8. Once a settlement's lines are appended, each of my trips in the file has exactly its new award in
+   the ledger, whatever it had before.
+9. Settling the same trips again then prints nothing.
+10. Settling never pays me for a flight that stays paid in another of my trips.
 
 ## Other rules
 - A leg that the airline canceled, and nothing replaced, earns what it would have. The program knows
@@ -43,3 +47,11 @@ None.
 - One bad trip refuses the whole file, and no report is printed.
 - In the totals, a replacement with several changes counts under the first of: another airline, a
   rerouting, a cabin change.
+- In a settlement, every booked leg has a place among the `top-up` entries, even one that's due 0.
+- A negative balance that's due 0 is brought up to 0, even if its flight is paid in another trip.
+- A trip's name is matched with the ledger's exactly, including its case and spaces.
+- In the ledger, a flight number is written as in JSON, so 007 and +7 are refused. Miles are digits
+  with an optional sign, and may be of any size.
+- Any field of the ledger may be quoted, and the file may start with a byte-order mark. A line of
+  spaces isn't empty. Empty lines count toward a line's number.
+- The charts and trips are checked before the ledger is read, so their refusals come first.
