@@ -1,9 +1,11 @@
-// Short ways to write legs, trips and charts in tests.
+// Short ways to write legs, trips, postings and charts in tests.
+import big { Integer }
 import format { Flat }
 import time
 import ./charts { CabinRates, Chart, Percent, Status, StatusRates }
 import ./legs { Cabin, Leg }
-import ./trips { Booking, Party, Trip }
+import ./postings { Entry, Kind, Posting }
+import ./trips { Booking, Party, Trip, TripId }
 
 // Day 1 is the first of March 2026.
 pub fn day(number: Int) -> time.Date {
@@ -39,6 +41,17 @@ pub fn trip(booked: Str, flown: Str, status: Status = :basic) -> Trip {
     status,
     booked: booked.split(',').filter(text => not text.is_blank()).map(text => booking(text)),
     flown: flown.split(',').filter(text => not text.is_blank()).map(text => leg(text)),
+  }
+}
+
+// Reads one of M1's postings, such as "Test / top_up / 3 ZA12 JFK-LAX / 500".
+pub fn posting(text: Str) -> Posting {
+  parts = text.split('/').map(part => part.trim())
+  kind = Kind.from_name(parts[1]) else panic("that's a kind")
+  Posting {
+    trip: TripId { member: "M1", name: parts[0] },
+    entry: Entry { kind, segment: leg(parts[2]).segment() },
+    miles: Integer.parse_decimal(parts[3], parts[3].size) else panic("those are miles"),
   }
 }
 

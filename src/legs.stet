@@ -27,7 +27,7 @@ pub Leg is Json {
 }
 
 Leg is Shown {
-  fn text(self) -> Text { "{@date} {@carrier} {@number} {@origin}-{@destination}" }
+  fn text(self) -> Text { "{@segment()}" }
 }
 
 // A flight takes off once, wherever it lands and whichever cabin the member sits in.
@@ -51,4 +51,27 @@ pub data DatedRoute { date: Date, origin: Airport, destination: Airport }
 
 pub fn Leg.dated_route(self) -> DatedRoute {
   DatedRoute { date: @date, origin: @origin, destination: @destination }
+}
+
+// A leg without its cabin, which is all that the ledger knows of it.
+pub data Segment {
+  date: Date,
+  carrier: Carrier,
+  number: u16,
+  origin: Airport,
+  destination: Airport,
+}
+
+Segment is Shown {
+  fn text(self) -> Text { "{@date} {@carrier} {@number} {@origin}-{@destination}" }
+}
+
+pub fn Leg.segment(self) -> Segment {
+  Segment {
+    date: @date,
+    carrier: @carrier,
+    number: @number,
+    origin: @origin,
+    destination: @destination,
+  }
 }

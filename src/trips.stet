@@ -24,6 +24,9 @@ pub data Trip {
 
 pub Trip is Json
 
+// This is how the ledger knows a trip.
+pub data TripId { member: Member, name: Name }
+
 pub fn Trip.booked_legs(self) -> List<Leg> { @booked.map(booking => booking.leg.value) }
 
 // Says where each flight is among the flown legs.
