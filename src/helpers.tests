@@ -3,6 +3,7 @@ import big { Integer }
 import format { Flat }
 import time
 import ./charts { CabinRates, Chart, Percent, Status, StatusRates }
+import ./ledger { Ledger }
 import ./legs { Cabin, Leg }
 import ./postings { Entry, Kind, Posting }
 import ./trips { Booking, Party, Trip, TripId }
@@ -53,6 +54,12 @@ pub fn posting(text: Str) -> Posting {
     entry: Entry { kind, segment: leg(parts[2]).segment() },
     miles: Integer.parse_decimal(parts[3], parts[3].size) else panic("those are miles"),
   }
+}
+
+pub fn ledger_of(lines: [Str]) -> Ledger {
+  var posted = Ledger()
+  for line in lines { posted.post(posting(line)) }
+  posted
 }
 
 pub fn chart(carrier: Str, since: Int, economy: Percent) -> Chart {

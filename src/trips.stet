@@ -27,6 +27,8 @@ pub Trip is Json
 // This is how the ledger knows a trip.
 pub data TripId { member: Member, name: Name }
 
+pub fn Trip.id(self) -> TripId { TripId { member: @member, name: @name } }
+
 pub fn Trip.booked_legs(self) -> List<Leg> { @booked.map(booking => booking.leg.value) }
 
 // Says where each flight is among the flown legs.
