@@ -75,3 +75,11 @@ pub fn Leg.segment(self) -> Segment {
     destination: @destination,
   }
 }
+
+pub fn Segment.flight(self) -> Flight {
+  Flight { date: @date, carrier: @carrier, number: @number, origin: @origin }
+}
+
+pub fn Segment.dated_route(self) -> DatedRoute {
+  DatedRoute { date: @date, origin: @origin, destination: @destination }
+}

@@ -3,8 +3,9 @@
 // This comes after the awards, since only they show which booked legs a top-up pays for.
 import ./checks { BadLeg }
 import ./comparison { Comparison }
-import ./legs { Carrier, DatedRoute, Flight, Leg }
-import ./trips { Member }
+import ./ledger { Ledger }
+import ./legs { Carrier, DatedRoute, Flight, Leg, Segment }
+import ./trips { Member, Name, TripId }
 
 // The leg was flown on this trip, or the airline took it away, or a top-up pays for it.
 spec fn earns_in(compared: Comparison, leg: Leg) -> Bool {
@@ -18,19 +19,22 @@ spec fn earns_in(compared: Comparison, leg: Leg) -> Bool {
 }
 
 // The files can't tell a codeshare from two airlines' flights on one route and day.
-spec fn is_one_flight(a: Leg, b: Leg) -> Bool {
+spec fn is_one_flight(a: Segment, b: Segment) -> Bool {
   a.date == b.date
     and a.origin == b.origin
     and if a.carrier == b.carrier { a.number == b.number } else { a.destination == b.destination }
 }
 
 // The trip earns for this leg's flight, under its number or another.
-spec fn earns_for(compared: Comparison, leg: Leg) -> Bool {
-  any earning: Leg { earns_in(compared, earning) and is_one_flight(leg, earning) }
+spec fn earns_for(compared: Comparison, leg: Segment) -> Bool {
+  any earning: Leg {
+    earns_in(compared, earning) and is_one_flight(leg, earning.segment())
+  }
 }
 
 spec fn share_a_flight(a: Comparison, b: Comparison) -> Bool {
-  a.trip.member == b.trip.member and any leg: Leg { earns_in(a, leg) and earns_for(b, leg) }
+  a.trip.member == b.trip.member
+    and any leg: Leg { earns_in(a, leg) and earns_for(b, leg.segment()) }
 }
 
 pub spec fn has_overlap(comparisons: [Comparison]) -> Bool {
@@ -60,7 +64,7 @@ type Credited {
   carriers: Map<(Member, DatedRoute), List<Carrier>> = Map(),
 }
 
-fn Credited.has(self, member: Member, leg: Leg) -> Bool {
+fn Credited.has(self, member: Member, leg: Segment) -> Bool {
   if @flights.has((member, leg.flight())) { return true }
 
   carriers = @carriers.get((member, leg.dated_route())) else return false
@@ -69,10 +73,10 @@ fn Credited.has(self, member: Member, leg: Leg) -> Bool {
 
 fn Credited.add(edit self, member: Member, legs: [Leg]) {
   claim every anyone: Member {
-    every other: Leg {
+    every other: Segment {
       @has(anyone, other)
         == ((old self).has(anyone, other)
-          or (anyone == member and legs.any(leg => is_one_flight(other, leg))))
+          or (anyone == member and legs.any(leg => is_one_flight(other, leg.segment()))))
     }
   }
 
@@ -89,7 +93,7 @@ pub fn check_overlaps(comparisons: [Comparison]) {
   var credited = Credited {}
   for at, compared in comparisons {
     invariant every member: Member {
-      every leg: Leg {
+      every leg: Segment {
         credited.has(member, leg) == any j in 0..at {
           comparisons[j].trip.member == member and earns_for(comparisons[j], leg)
         }
@@ -98,10 +102,44 @@ pub fn check_overlaps(comparisons: [Comparison]) {
 
     trip = compared.trip
     earning = earning_legs(compared)
-    if earning.first_where(leg => credited.has(trip.member, leg)) is some(leg) {
+    if earning.first_where(leg => credited.has(trip.member, leg.segment())) is some(leg) {
       fail BadLeg { trip: trip.name, leg, fault: :other_trip }
     }
 
     credited.add(trip.member, earning)
+  }
+}
+
+pub data AlreadyPaid { trip: Name, leg: Leg, paid_in: Name, paid_as: Segment }
+
+// Finds the first of the file's legs that would earn for a flight that's been paid.
+fn already_paid(comparisons: [Comparison], paid_in: TripId, paid_as: Segment) -> AlreadyPaid {
+  for compared in comparisons {
+    for leg in earning_legs(compared) {
+      var alone = Credited {}
+      alone.add(compared.trip.member, [leg])
+      if alone.has(paid_in.member, paid_as) {
+        return AlreadyPaid { trip: compared.trip.name, leg, paid_in: paid_in.name, paid_as }
+      }
+    }
+  }
+
+  panic("some trip earns for that flight")
+}
+
+// The entries of a trip that's in the file don't count, since they're about to be corrected.
+pub fn check_paid(comparisons: [Comparison], posted: Ledger) {
+  var credited = Credited {}
+  for compared in comparisons { credited.add(compared.trip.member, earning_legs(compared)) }
+
+  listed = Set.of(comparisons.map(compared => compared.trip.id()))
+  for trip, balances in posted.by_trip {
+    if listed.has(trip) { continue }
+
+    for entry, miles in balances.by_entry {
+      if miles.sign() > 0 and credited.has(trip.member, entry.segment) {
+        fail already_paid(comparisons, trip, entry.segment)
+      }
+    }
   }
 }
