@@ -3,9 +3,10 @@ import time
 import ./charts { Chart }
 import ./cities { Cities, cities_in }
 import ./legs { DatedRoute, Leg }
-import ./trips { Trip }
+import ./trips { Trip, TripId }
 
 pub data RepeatedChart { chart: Chart }
+pub data RepeatedTrip { trip: TripId }
 
 pub table Fault | message: Str {
   goes_nowhere  | "lands where it took off"
@@ -42,6 +43,15 @@ pub fn check_charts(charts: [Chart]) {
 
   if first_repeat(charts, chart => (chart.carrier, chart.since)) is some(at) {
     fail RepeatedChart { chart: charts[at] }
+  }
+}
+
+// The ledger couldn't tell two trips with one member and name apart.
+pub fn check_names(trips: [Trip]) {
+  claim succeeds == trips.all_distinct(trip => trip.id())
+
+  if first_repeat(trips, trip => trip.id()) is some(at) {
+    fail RepeatedTrip { trip: trips[at].id() }
   }
 }
 

@@ -1,6 +1,6 @@
-// miles CHARTS TRIPS
+// miles [--settle LEDGER] CHARTS TRIPS
 //
-// Prints the old and the new award for each trip.
+// Prints the old and the new award for each trip, or the lines that settle them in a ledger.
 import cli
 import io
 import json { Json }
@@ -9,17 +9,23 @@ import ./charts { Chart }
 import ./checks
 import ./comparison { Comparison }
 import ./earning
+import ./ledger { Ledger }
 import ./overlaps
+import ./postings { Posting }
 import ./report
+import ./settlement
 import ./trips { Trip }
 
 // Compares the old and the new frequent flyer awards for each trip.
 data Options {
-  charts: cli.File,  // the earning charts, as JSON
-  trips: cli.File,   // the booked and flown legs, as JSON
+  charts: cli.File,   // the earning charts, as JSON
+  trips: cli.File,    // the booked and flown legs, as JSON
+  settle: cli.File?,  // print the lines to append to this CSV file, in place of the report
 }
 
-Options is cli.Cli { charts as "CHARTS", trips as "TRIPS" }
+Options is cli.Cli {
+  charts as "CHARTS", trips as "TRIPS", settle as "--settle LEDGER"
+}
 
 table Cause   | exit_code: u8 {
   bad_data    | 1
@@ -29,6 +35,12 @@ table Cause   | exit_code: u8 {
 }
 
 type Failure { cause: Cause, message: Text }
+
+fn read_file(file: cli.File) -> List<u8> {
+  io.read(file.path()) catch e {
+    fail Failure { cause: :unreadable, message: "{e.unquoted()}" }
+  }
+}
 
 // Unknown names are refused, since a misspelled one would cost someone miles without a word.
 fn read_list<T: Json + Owned>(file: cli.File) -> List<T> {
@@ -40,12 +52,16 @@ fn read_list<T: Json + Owned>(file: cli.File) -> List<T> {
     }
   }
 
-  source = io.read(file.path()) catch e {
-    fail Failure { cause: :unreadable, message: "{e.unquoted()}" }
-  }
-
+  source = read_file(file)
   json.decode_strict<List<T>>(source) catch e {
     fail Failure { cause: :bad_data, message: "{file.text()}: {e}" }
+  }
+}
+
+fn read_ledger(file: cli.File) -> Ledger {
+  source = read_file(file)
+  Ledger.decode(source) catch e {
+    fail Failure { cause: :bad_data, message: "{file.text()}: line {e.number}: {e.reason}" }
   }
 }
 
@@ -68,6 +84,26 @@ fn compare(trip: Trip, all_charts: [Chart]) -> Comparison {
 
 fn bad_leg(file: cli.File, bad: checks.BadLeg) -> Failure {
   Failure { cause: :bad_data, message: "{file.text()}: {bad.trip}: {bad.leg} {bad.fault.message}" }
+}
+
+fn repeated_trip(file: cli.File, bad: checks.RepeatedTrip) -> Failure {
+  message = "{file.text()}: {bad.trip.name}: member {bad.trip.member} has two trips with this name"
+  Failure { cause: :bad_data, message }
+}
+
+fn already_paid(file: cli.File, bad: overlaps.AlreadyPaid) -> Failure {
+  message = "{file.text()}: {bad.trip}: {bad.leg} is already paid, as {bad.paid_as}, in the trip {bad.paid_in}"
+  Failure { cause: :bad_data, message }
+}
+
+fn output_lost(reason: io.Error) -> Failure {
+  Failure { cause: :output_lost, message: "the output is incomplete: {reason}" }
+}
+
+fn print_postings(lines: [Posting]) {
+  io.with_stdout(add => for posting in lines { add(posting.line()) }) catch e {
+    fail output_lost(e)
+  }
 }
 
 fn run(options: Options) {
@@ -106,11 +142,19 @@ fn run(options: Options) {
   prove comparisons.map(each => each.trip) == all_trips
   overlaps.check_overlaps(comparisons) catch e { fail bad_leg(options.trips, e) }
 
+  if options.settle is some(file) {
+    posted = read_ledger(file)
+    checks.check_names(all_trips) catch e { fail repeated_trip(options.trips, e) }
+    overlaps.check_paid(comparisons, posted) catch e { fail already_paid(options.trips, e) }
+    print_postings(settlement.settle(comparisons, posted))
+    return
+  }
+
   io.with_stdout(add => {
     for compared in comparisons { add(report.trip_report(compared)) }
     add(report.summary(comparisons))
   }) catch e {
-    fail Failure { cause: :output_lost, message: "the output is incomplete: {e}" }
+    fail output_lost(e)
   }
 }
 
