@@ -5,6 +5,7 @@ import ./checks { BadLeg }
 import ./comparison { Comparison }
 import ./ledger { Ledger }
 import ./legs { Carrier, DatedRoute, Flight, Leg, Segment }
+import ./postings { Entry }
 import ./trips { Member, Name, TripId }
 
 // The leg was flown on this trip, or the airline took it away, or a top-up pays for it.
@@ -110,6 +111,19 @@ pub fn check_overlaps(comparisons: [Comparison]) {
   }
 }
 
+// A leg that earns in the file is one flight with an entry that's paid in a trip outside it.
+pub spec fn has_paid_flight(comparisons: [Comparison], posted: Ledger) -> Bool {
+  any trip: TripId {
+    any entry: Entry {
+      posted.balance(trip, entry) > 0
+        and comparisons.all(compared => compared.trip.id() != trip)
+        and comparisons.any(
+          compared => compared.trip.member == trip.member and earns_for(compared, entry.segment)
+        )
+    }
+  }
+}
+
 pub data AlreadyPaid { trip: Name, leg: Leg, paid_in: Name, paid_as: Segment }
 
 // Finds the first of the file's legs that would earn for a flight that's been paid.
@@ -127,11 +141,24 @@ fn already_paid(comparisons: [Comparison], paid_in: TripId, paid_as: Segment) ->
   panic("some trip earns for that flight")
 }
 
-// The entries of a trip that's in the file don't count, since they're about to be corrected.
-pub fn check_paid(comparisons: [Comparison], posted: Ledger) {
+fn all_credited(comparisons: [Comparison]) -> Credited {
+  claim every member: Member {
+    every leg: Segment {
+      result.has(member, leg)
+        == comparisons.any(compared => compared.trip.member == member and earns_for(compared, leg))
+    }
+  }
+
   var credited = Credited {}
   for compared in comparisons { credited.add(compared.trip.member, earning_legs(compared)) }
+  credited
+}
 
+// The entries of a trip that's in the file don't count, since they're about to be corrected.
+pub fn check_paid(comparisons: [Comparison], posted: Ledger) {
+  claim fails == has_paid_flight(comparisons, posted)
+
+  credited = all_credited(comparisons)
   listed = Set.of(comparisons.map(compared => compared.trip.id()))
   for trip, balances in posted.by_trip {
     if listed.has(trip) { continue }

@@ -18,6 +18,15 @@ pub data Entry { kind: Kind, segment: Segment }
 // Miles have no limit, so that any balance can be corrected by a line that can be read again.
 pub data Posting { trip: TripId, entry: Entry, miles: Integer }
 
+// What some lines add to one of a trip's entries, and to all of them.
+pub spec fn added_to(lines: [Posting], trip: TripId, entry: Entry) -> Int {
+  lines.sum(line => if line.trip == trip and line.entry == entry { line.miles.value() } else { 0 })
+}
+
+pub spec fn added_in(lines: [Posting], trip: TripId) -> Int {
+  lines.sum(line => if line.trip == trip { line.miles.value() } else { 0 })
+}
+
 pub data BadLine { number: Int, reason: Text }
 
 // A csv.Writer would also quote a name that starts with a byte-order mark.
