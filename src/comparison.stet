@@ -11,6 +11,13 @@ import ./worth { worth }
 
 pub data Comparison { trip: Trip, old_miles: Size, award: Award }
 
+// The award is the sum of its credits, and those are for the trip's own flown legs.
+pub spec fn adds_up(compared: Comparison) -> Bool {
+  compared.award.miles == compared.award.credits.sum(credit => credit.miles)
+    and compared.award.credits.flat_map(each => each.legs.flown).map(each => each.leg)
+      == compared.trip.flown
+}
+
 // The two calculations disagree about the flown legs, so one of them has a bug.
 pub data Mismatch { in_python: Int, in_stet: Int }
 
@@ -31,7 +38,7 @@ fn rate_legs(trip: Trip, charts: [Chart]) -> Map<Leg, RatedLeg> {
 }
 
 pub fn compare(trip: Trip, charts: [Chart]) -> Comparison {
-  claim if succeeds { result.trip == trip }
+  claim if succeeds { result.trip == trip and adds_up(result) }
 
   // The legs that are credited are the trip's own.
   claim if succeeds {

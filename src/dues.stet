@@ -66,3 +66,8 @@ pub fn dues(earned: Award) -> List<Due> {
 
   flown + top_ups
 }
+
+// This is 0 for an entry that isn't listed.
+pub spec fn due_to(listed: [Due], entry: Entry) -> Int {
+  listed.sum(due => if due.entry == entry { due.miles } else { 0 })
+}

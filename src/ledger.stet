@@ -24,6 +24,13 @@ pub fn Balances.add(edit self, entry: Entry, miles: Integer) {
   @by_entry[entry] = if @by_entry.get(entry) is some(had) { had.add(miles) } else { miles }
 }
 
+pub fn Balances.subtract(edit self, paid: Balances) {
+  claim every entry: Entry { @of(entry) == (old self).of(entry) - paid.of(entry) }
+  claim @total() == (old self).total() - paid.total()
+
+  for entry, miles in paid.by_entry { @add(entry, miles.neg()) }
+}
+
 pub type Ledger { pub readonly by_trip: Map<TripId, Balances> = Map() }
 
 pub fn Ledger.new() -> Ledger { Ledger {} }

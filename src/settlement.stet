@@ -1,27 +1,111 @@
 // Works out the lines that bring the ledger to what each trip is due.
 import big { Integer }
-import ./comparison { Comparison }
-import ./dues { dues }
+import ./comparison { Comparison, adds_up }
+import ./dues { Due, due_to, dues }
 import ./ledger { Balances, Ledger }
-import ./postings { Posting }
+import ./postings { Entry, Posting, added_in, added_to }
+import ./trips { TripId }
+
+fn as_balances(listed: [Due]) -> Balances {
+  claim every entry: Entry { result.of(entry) == due_to(listed, entry) }
+  claim result.total() == listed.sum(due => due.miles)
+
+  var balances = Balances()
+  for at, due in listed {
+    invariant every entry: Entry { balances.of(entry) == due_to(listed[..at], entry) }
+
+    balances.add(due.entry, Integer.from_int(due.miles))
+  }
+
+  balances
+}
 
 // Each entry's due less its balance. The trip's own legs come first, and then its other entries.
 fn still_owed(compared: Comparison, posted: Ledger) -> Balances {
-  var owed = Balances()
-  for due in dues(compared.award) { owed.add(due.entry, Integer.from_int(due.miles)) }
-  if posted.by_trip.get(compared.trip.id()) is some(paid) {
-    for entry, miles in paid.by_entry { owed.add(entry, miles.neg()) }
+  claim every entry: Entry {
+    result.of(entry)
+      == due_to(dues(compared.award), entry) - posted.balance(compared.trip.id(), entry)
   }
 
+  claim if adds_up(compared) {
+    result.total() == compared.award.miles - posted.total(compared.trip.id())
+  }
+
+  var owed = as_balances(dues(compared.award))
+  if posted.by_trip.get(compared.trip.id()) is some(paid) { owed.subtract(paid) }
   owed
 }
 
-fn settle_trip(compared: Comparison, posted: Ledger) -> List<Posting> {
-  still_owed(compared, posted).by_entry
-    .map((entry, miles) => Posting { trip: compared.trip.id(), entry, miles })
-    .filter(posting => not posting.miles.is_zero())
+fn lines_for(trip: TripId, owed: Balances) -> List<Posting> {
+  claim every line in result {
+    line.trip == trip and line.miles.value() == owed.of(line.entry) and line.miles.value() != 0
+  }
+
+  claim every entry: Entry { added_to(result, trip, entry) == owed.of(entry) }
+  claim added_in(result, trip) == owed.total()
+
+  var lines = List<Posting>()
+  for entry, miles in owed.by_entry {
+    if not miles.is_zero() { lines.push(Posting { trip, entry, miles }) }
+  }
+
+  lines
+}
+
+spec fn corrects(line: Posting, compared: Comparison, posted: Ledger) -> Bool {
+  line.trip == compared.trip.id()
+    and line.miles.value() != 0
+    and line.miles.value()
+      == due_to(dues(compared.award), line.entry) - posted.balance(line.trip, line.entry)
 }
 
 pub fn settle(comparisons: [Comparison], posted: Ledger) -> List<Posting> {
-  comparisons.flat_map(compared => settle_trip(compared, posted))
+  proved require comparisons.all(compared => adds_up(compared))
+  proved require comparisons.all_distinct(compared => compared.trip.id())
+
+  // With these lines, each entry of a trip in the file has what it's due.
+  claim every compared in comparisons {
+    every entry: Entry {
+      posted.balance(compared.trip.id(), entry) + added_to(result, compared.trip.id(), entry)
+        == due_to(dues(compared.award), entry)
+    }
+  }
+
+  // **Exactly its new award,** whatever it had before.
+  claim every compared in comparisons {
+    posted.total(compared.trip.id()) + added_in(result, compared.trip.id()) == compared.award.miles
+  }
+
+  // Each line is the whole correction of a wrong balance, in a trip that's in the file.
+  claim every line in result {
+    comparisons.any(compared => corrects(line, compared, posted))
+  }
+
+  var lines = List<Posting>()
+  for compared in comparisons {
+    lines.append(lines_for(compared.trip.id(), still_owed(compared, posted)))
+  }
+
+  lines
+}
+
+spec fn is_appended(before: Ledger, lines: [Posting], after: Ledger) -> Bool {
+  every trip: TripId {
+    every entry: Entry {
+      after.balance(trip, entry) == before.balance(trip, entry) + added_to(lines, trip, entry)
+    }
+  }
+}
+
+pub proof fn settling_again_prints_nothing(
+  comparisons: [Comparison],
+  before: Ledger,
+  after: Ledger,
+) {
+  require comparisons.all(compared => adds_up(compared))
+  require comparisons.all_distinct(compared => compared.trip.id())
+
+  claim if is_appended(before, settle(comparisons, before), after) {
+    settle(comparisons, after).is_empty()
+  }
 }
