@@ -128,6 +128,20 @@ fn run(options: Options) {
     }
   }
 
+  // The lines that are printed settle the checked trips against the ledger that was read, and they
+  // meet what settlement.no_flight_stays_paid_twice requires.
+  claim before print_postings(lines) {
+    any settlement.settle(compared, against) returned settled {
+      lines == settled
+        and not overlaps.has_overlap(compared)
+        and not overlaps.has_paid_flight(compared, against)
+        and (any read_ledger(_) returned in_file { identical(in_file, against) })
+        and any checks.check_trips(checked) returned _ {
+          compared.map(each => each.trip) == checked
+        }
+    }
+  }
+
   all_charts = read_list<Chart>(options.charts)
   checks.check_charts(all_charts) catch e {
     message = "{options.charts.text()}: {e.chart.carrier} has two charts since {e.chart.since}"

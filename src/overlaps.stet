@@ -9,7 +9,7 @@ import ./postings { Entry }
 import ./trips { Member, Name, TripId }
 
 // The leg was flown on this trip, or the airline took it away, or a top-up pays for it.
-spec fn earns_in(compared: Comparison, leg: Leg) -> Bool {
+pub spec fn earns_in(compared: Comparison, leg: Leg) -> Bool {
   compared.trip.flown.has(leg)
     or compared.trip.booked.any(
       booking => booking.changed_by == :airline and booking.leg.value == leg
@@ -20,7 +20,7 @@ spec fn earns_in(compared: Comparison, leg: Leg) -> Bool {
 }
 
 // The files can't tell a codeshare from two airlines' flights on one route and day.
-spec fn is_one_flight(a: Segment, b: Segment) -> Bool {
+pub spec fn is_one_flight(a: Segment, b: Segment) -> Bool {
   a.date == b.date
     and a.origin == b.origin
     and if a.carrier == b.carrier { a.number == b.number } else { a.destination == b.destination }

@@ -1,8 +1,10 @@
 // Works out the lines that bring the ledger to what each trip is due.
 import big { Integer }
 import ./comparison { Comparison, adds_up }
-import ./dues { Due, due_to, dues }
+import ./dues { Due, due_to, dues, pays }
 import ./ledger { Balances, Ledger }
+import ./legs { Leg }
+import ./overlaps { earns_in, has_overlap, has_paid_flight, is_one_flight }
 import ./postings { Entry, Posting, added_in, added_to }
 import ./trips { TripId }
 
@@ -107,5 +109,63 @@ pub proof fn settling_again_prints_nothing(
 
   claim if is_appended(before, settle(comparisons, before), after) {
     settle(comparisons, after).is_empty()
+  }
+}
+
+// Whatever the entry is due is for a leg that earns in the trip.
+spec fn is_earned(compared: Comparison, entry: Entry) -> Bool {
+  due_to(dues(compared.award), entry) == 0
+    or any leg: Leg { earns_in(compared, leg) and leg.segment() == entry.segment }
+}
+
+proof fn only_earning_legs_are_due(compared: Comparison, entry: Entry) {
+  require adds_up(compared)
+
+  claim is_earned(compared, entry)
+
+  due = dues(compared.award).first_where(each => each.entry == entry and each.miles != 0)
+    else return
+  credit = compared.award.credits.first_where(each => pays(each, due)) else return
+  if credit.legs.flown.first_where(each => each.leg.segment() == entry.segment) is some(rated) {
+    prove compared.award.credits.flat_map(each => each.legs.flown).has(rated)
+    prove earns_in(compared, rated.leg)
+  } else if credit.legs.booked.first_where(each => each.rated.leg.segment() == entry.segment)
+      is some(booking) {
+    prove earns_in(compared, booking.rated.leg)
+  }
+}
+
+// **Never paid twice.** Afterward, a flight that's paid in one of the file's trips is paid in no
+// other trip of that member, whether that's in the file or only in the ledger.
+pub proof fn no_flight_stays_paid_twice(
+  comparisons: [Comparison],
+  before: Ledger,
+  after: Ledger,
+  trip: TripId,
+  entry: Entry,
+  other_trip: TripId,
+  other_entry: Entry,
+) {
+  require comparisons.all(compared => adds_up(compared))
+  require comparisons.all_distinct(compared => compared.trip.id())
+  require not has_overlap(comparisons), not has_paid_flight(comparisons, before)
+  require comparisons.any(compared => compared.trip.id() == trip)
+  require other_trip.member == trip.member, other_trip.name != trip.name
+  require is_one_flight(entry.segment, other_entry.segment)
+
+  claim if is_appended(before, settle(comparisons, before), after) {
+    after.balance(trip, entry) <= 0 or after.balance(other_trip, other_entry) <= 0
+  }
+
+  ours = comparisons.find_where(compared => compared.trip.id() == trip) else return
+  only_earning_legs_are_due(comparisons[ours], entry)
+  if comparisons.find_where(compared => compared.trip.id() == other_trip) is some(other) {
+    only_earning_legs_are_due(comparisons[other], other_entry)
+    prove due_to(dues(comparisons[ours].award), entry) == 0
+      or due_to(dues(comparisons[other].award), other_entry) == 0
+  } else {
+    prove due_to(dues(comparisons[ours].award), entry) == 0
+      or before.balance(other_trip, other_entry) <= 0
+    prove added_to(settle(comparisons, before), other_trip, other_entry) == 0
   }
 }
