@@ -48,7 +48,7 @@ pub fn check_charts(charts: [Chart]) {
 
 // The ledger couldn't tell two trips with one member and name apart.
 pub fn check_names(trips: [Trip]) {
-  claim succeeds == trips.all_distinct(trip => trip.id())
+  claim succeeds == trips.all_distinct(trip => (trip.member, trip.name))
 
   if first_repeat(trips, trip => trip.id()) is some(at) {
     fail RepeatedTrip { trip: trips[at].id() }

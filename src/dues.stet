@@ -7,6 +7,15 @@ pub data Due { entry: Entry, miles: Int }
 
 fn entry_for(kind: Kind, rated: RatedLeg) -> Entry { Entry { kind, segment: rated.leg.segment() } }
 
+fn own_miles(credit: Credit) -> List<Due> {
+  claim result.size == credit.legs.flown.size and every at, rated in credit.legs.flown {
+    result[at].entry == Entry { kind: :flown, segment: rated.leg.segment() }
+      and result[at].miles == rated.miles()
+  }
+
+  credit.legs.flown.map(rated => Due { entry: entry_for(:flown, rated), miles: rated.miles() })
+}
+
 // Every booked leg gets a share, if only of 0, since that gives its entry its place in the output.
 fn shares(credit: Credit) -> List<Due> {
   // In booked order, each leg that the airline changed takes what's left, up to its own miles.
@@ -44,9 +53,12 @@ pub spec fn pays(credit: Credit, due: Due) -> Bool {
 
 // Lists the flown legs, and then the booked ones.
 pub fn dues(earned: Award) -> List<Due> {
+  claim result
+    == earned.credits.flat_map(credit => own_miles(credit))
+      + earned.credits.flat_map(credit => shares(credit))
   claim result.sum(due => due.miles) == earned.credits.sum(credit => credit.miles)
 
-  // A flown leg is due just its own miles, so only a top-up can be due for any other leg.
+  // Miles are due only for a leg that was flown, or that a top-up pays for.
   claim every due in result {
     due.miles == 0 or earned.credits.any(credit => pays(credit, due))
   }
@@ -56,11 +68,7 @@ pub fn dues(earned: Award) -> List<Due> {
     invariant (flown + top_ups).sum(due => due.miles)
       == earned.credits[..at].sum(done => done.miles)
 
-    flown.append(credit.legs.flown.map(rated => Due {
-      entry: entry_for(:flown, rated),
-      miles: rated.miles(),
-    }))
-
+    flown.append(own_miles(credit))
     top_ups.append(shares(credit))
   }
 
