@@ -3,7 +3,8 @@
 Passengers lose miles when an airline reroutes them onto a shorter path or a partner's plane,
 because the older calculation, legacy/mileage.py, credits only what was flown. This command keeps
 that Python module's distances and replaces its crediting. It lines the flown legs up with the
-booked ones, tops up whatever the airline's changes cost, and prints both awards.
+booked ones, tops up whatever the airline's changes cost, and prints both awards. It can also
+settle the trips against a ledger of posted miles.
 
 ## Run it
 Building needs Python 3.11 or later and a C compiler. Keep tmp/main.foreign beside the program.
@@ -63,7 +64,53 @@ city, the journeys are also split where they stop over.
 A replacement's top-up is what its flown legs fall short of all its booked legs, but never more than
 the booked legs that the airline changed would have earned, with their minimums and bonuses.
 
+## Settling
+`--settle LEDGER` prints the lines to append to a ledger, in place of the report. It writes no file.
+Here the airline has canceled a flight, so the member is due a top-up:
+
+    $ touch ledger.csv
+    $ tmp/main --settle ledger.csv samples/charts.json samples/canceled.json > lines && tee -a ledger.csv < lines
+    M1,West,top-up,2026-03-02,ZA,1,JFK,LAX,2469
+
+Later, a partner reports that it flew the member. Settling the corrected trip pays for that flight,
+and takes back as much of the top-up. A third run would print nothing.
+
+    $ tmp/main --settle ledger.csv samples/charts.json samples/late.json > lines && tee -a ledger.csv < lines
+    M1,West,flown,2026-03-02,ZB,7,JFK,LAX,1235
+    M1,West,top-up,2026-03-02,ZA,1,JFK,LAX,-1235
+
+**The ledger** is CSV with no header, and may be empty. A line has the member, the trip's name, the
+kind (`flown` or `top-up`), the leg's date, carrier, number, origin and destination, and whole miles,
+which may be negative. Lines that differ only in their miles are one entry, whose balance is their
+sum. Lines end in LF or CRLF, and empty ones are ignored.
+
+**What's due.** Each flown leg is due its own miles, with its bonuses. A replacement's top-up is
+shared among its booked legs that the airline changed: in order, each takes what's left, up to what
+it would have earned. Any other entry of the trip is due 0.
+
+**What's printed.** A trip is known by its member and name. Each of its entries whose balance isn't
+what's due gets a line with the difference: first the flown legs, then the booked legs' top-ups, and
+then its other entries in the ledger's order. So a trip listed with no legs has all its miles taken
+back. A trip that's only in the ledger is left alone.
+
+**Also refused,** with exit code 1 and no lines:
+- A leg that would earn, if its flight or a codeshare of it has a balance above 0 in a trip of that
+  member that's only in the ledger. To move a flight between trips, or rename a trip, list both.
+- Two trips in the file with one member and name.
+- A ledger line without those nine fields, in the forms that the trips file allows. Its airports
+  needn't be known ones.
+- A last line with no line ending, since its miles may have been cut short.
+
+A ledger that's missing or can't be read exits with 2.
+
 ## Limits
+**Between runs, only legs with a balance are known to have earned.** The ledger has no line for a
+flown leg that earned nothing, or for a booked leg that got no share of a top-up, whether the airline
+took it away or the top-up paid for it. Such a flight can earn in another trip in a later run, though
+the two trips would be refused in one file. To catch that, list the earlier trip too.
+
+**The ledger isn't locked.** Append one run's lines before you start the next, or both may pay.
+
 **The files can't tell a codeshare from two flights.** So in two trips of one member, legs with the
 same date, origin and destination airports, and different carriers, count as one flight. If both
 would earn, the file is refused. Two flight numbers of one carrier are still two flights. If you
@@ -84,7 +131,7 @@ member in economy, by the sample charts):
 
 ## What's proved
 The proofs start from the charts and trips as they were read, and from Python's answers. They stop
-at the awards, before those are laid out as text.
+at the awards and the ledger's lines, before those are laid out as text.
 
 **The charts** that each trip is compared by are all those that were decoded from the charts file,
 unchanged.
@@ -112,6 +159,16 @@ rounded percent of the base alone.
 
 The report isn't started until every trip has been compared and has passed them all.
 
+**A settlement,** starting from the balances that were read, whatever they are:
+- Each entry is due just what the rule above gives, and the shares of a top-up add up to it.
+- Once the lines are appended, each entry of a trip in the file has what it's due, and each of those
+  trips has exactly its new award.
+- No line is for 0 miles, or for a trip that's only in the ledger. Settling again gives no lines.
+- Afterward, a flight with a balance above 0 in one of the file's trips has no such balance in any
+  other trip of that member, under any airline's number.
+- The checks for a repeated name and for a flight that's already paid refuse exactly those, and no
+  line is printed until they and the checks above have passed.
+
 ## What's checked as it runs
 For every trip, the flown legs have to earn in Stet exactly what the Python module awards, or no
 report is printed. Given that check, it's proved that the new award is the old one plus the top-ups.
@@ -133,8 +190,12 @@ A trip is also refused if Python doesn't know one of its airports.
 - The report. On generated trips, the printed figures are read back: each leg's have to match
   Python's, the rows have to add up to the awards, and the totals to the trips and to the Total. Its
   wording and layout are compared with fixed examples.
+- Reading the ledger's CSV into balances, writing the lines as CSV, their order, and which trips and
+  leg a refusal names. Generated lines are written and read back, and runs of generated settlements
+  are compared with a plain model.
 - Decoding the files' JSON, passing the trips on to the checks and the awards on to the report, the
   error messages and the exit codes.
 
 200,000 trips (160 MB) took 1.3 GB, and 16 seconds with 5 charts or 26 with 500. Lining up one trip
 is quadratic in its changed legs: 10,000 booked and 5,000 flown took a second and 230 MB.
+A ledger of a million lines took a second and 440 MB, or 780 MB when every line was taken back.

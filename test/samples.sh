@@ -1,5 +1,6 @@
 #!/bin/sh
 # Runs the built program, with its Python, on the sample trips, and compares the whole report.
+# Then it makes README.md's settlement and correction.
 set -eu
 samples=$(dirname "$0")/../samples
 
@@ -8,5 +9,24 @@ diff "$samples/report.txt" report
 
 code=0
 "$PROGRAM" "$samples/charts.json" "$samples/trips.json" > /dev/full 2> errors || code=$?
+test "$code" = 3
+grep -q 'the output is incomplete' errors
+
+settle() { "$PROGRAM" --settle ledger.csv "$samples/charts.json" "$samples/$1"; }
+
+touch ledger.csv
+for trips in canceled.json late.json late.json; do
+  settle "$trips" > lines
+  cat lines >> ledger.csv
+done
+
+diff - ledger.csv <<END
+M1,West,top-up,2026-03-02,ZA,1,JFK,LAX,2469
+M1,West,flown,2026-03-02,ZB,7,JFK,LAX,1235
+M1,West,top-up,2026-03-02,ZA,1,JFK,LAX,-1235
+END
+
+code=0
+settle trips.json > /dev/full 2> errors || code=$?
 test "$code" = 3
 grep -q 'the output is incomplete' errors
