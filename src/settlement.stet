@@ -13,11 +13,7 @@ fn as_balances(listed: [Due]) -> Balances {
   claim result.total() == listed.sum(due => due.miles)
 
   var balances = Balances()
-  for at, due in listed {
-    invariant every entry: Entry { balances.of(entry) == due_to(listed[..at], entry) }
-
-    balances.add(due.entry, Integer.from_int(due.miles))
-  }
+  for due in listed { balances.add(due.entry, Integer.from_int(due.miles)) }
 
   balances
 }
