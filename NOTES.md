@@ -12,7 +12,8 @@ None.
 5. The new award is never less than the old one.
 6. Changes that I chose myself earn just what I flew, unless they share a replacement with a forced
    one.
-7. One flight never earns in two of my trips, even under two airlines' numbers.
+7. One flight never earns in two of my trips, even under two airlines' numbers. Between runs, only
+   legs with a balance in the ledger are known to have earned.
 8. Once a settlement's lines are appended, each of my trips in the file has exactly its new award in
    the ledger, whatever it had before.
 9. Settling the same trips again then prints nothing.

@@ -198,4 +198,5 @@ A trip is also refused if Python doesn't know one of its airports.
 
 200,000 trips (160 MB) took 1.3 GB, and 16 seconds with 5 charts or 26 with 500. Lining up one trip
 is quadratic in its changed legs: 10,000 booked and 5,000 flown took a second and 230 MB.
-A ledger of a million lines took a second and 440 MB, or 780 MB when every line was taken back.
+A ledger of a million lines took a second and 440 MB, or 720 MB when every line was taken back.
+Settling those 200,000 trips against one took as long as their report, and 1.6 GB.
