@@ -76,6 +76,12 @@ pub fn Leg.segment(self) -> Segment {
   }
 }
 
+// The claims about one flight call `segment` too, so a slip in it would also get past them.
+pub proof fn only_the_cabin_is_dropped(a: Leg, b: Leg) {
+  claim (a.segment() == b.segment()) == (Leg { ..a, cabin: b.cabin } == b)
+  claim a.segment().flight() == a.flight() and a.segment().dated_route() == a.dated_route()
+}
+
 pub fn Segment.flight(self) -> Flight {
   Flight { date: @date, carrier: @carrier, number: @number, origin: @origin }
 }
