@@ -1,7 +1,11 @@
 # Notes
 
 ## Open questions
-None.
+**What should `--through` do when a flight has moved out of a waiting trip, into one that's settled
+now?** The ticket gives the settled trip its lines, and leaves the waiting trip's miles alone. Then
+the flight would be paid in both, against rules 7 and 10. So the file is refused, as it is when the
+paid trip is only in the ledger. The other way to keep those rules is to let both trips wait, which
+would hold up nobody else, but would leave an old trip unpaid without a word.
 
 ## Rules that must always hold
 1. A top-up is never more than the legs that the airline changed would have earned, and their
@@ -15,9 +19,10 @@ None.
 7. One flight never earns in two of my trips, even under two airlines' numbers. Between runs, only
    legs with a balance in the ledger are known to have earned.
 8. Once a settlement's lines are appended, each of my trips in the file has exactly its new award in
-   the ledger, whatever it had before.
-9. Settling the same trips again then prints nothing.
+   the ledger, whatever it had before, unless it waits.
+9. Settling the same trips again, through the same date if there was one, then prints nothing.
 10. Settling never pays me for a flight that stays paid in another of my trips.
+11. A waiting trip's miles in the ledger stay just as they were.
 
 ## Other rules
 - A leg that the airline canceled, and nothing replaced, earns what it would have. The program knows
@@ -56,3 +61,6 @@ None.
 - Any field of the ledger may be quoted, and the file may start with a byte-order mark. A line of
   spaces isn't empty. Empty lines count toward a line's number.
 - The charts and trips are checked before the ledger is read, so their refusals come first.
+- Only a trip's legs in the file decide whether it waits. The dates of its ledger entries don't.
+- A flight that moves into a waiting trip is taken back from its old trip now, and paid later.
+- The refusal for a flight that stays paid in a waiting trip comes after all the others.
