@@ -2,7 +2,7 @@
 import format { Flat }
 import json { Json }
 import ./charts { Status }
-import ./legs { Flight, Leg, is_code }
+import ./legs { Date, Flight, Leg, is_code }
 
 // Only one spelling is allowed, so that one member can't be taken for two.
 pub type Member = Text where not it.is_empty() and is_code(it), "must be capitals and digits"
@@ -30,6 +30,14 @@ pub data TripId { member: Member, name: Name }
 pub fn Trip.id(self) -> TripId { TripId { member: @member, name: @name } }
 
 pub fn Trip.booked_legs(self) -> List<Leg> { @booked.map(booking => booking.leg.value) }
+
+// A trip that ends after `through` is left for a later settlement. Its last leg needn't be its
+// latest, because of the date line.
+pub fn Trip.waits(self, through: Date?) -> Bool {
+  last_day = through else return false
+  @booked.any(booking => booking.leg.value.date > last_day)
+    or @flown.any(leg => leg.date > last_day)
+}
 
 // Says where each flight is among the flown legs.
 pub fn Trip.flown_positions(self) -> Map<Flight, Size> {
