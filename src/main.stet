@@ -1,4 +1,4 @@
-// miles [--settle LEDGER] CHARTS TRIPS
+// miles [--settle LEDGER [--through DATE]] CHARTS TRIPS
 //
 // Prints the old and the new award for each trip, or the lines that settle them in a ledger.
 import cli
@@ -10,6 +10,7 @@ import ./checks
 import ./comparison { Comparison }
 import ./earning
 import ./ledger { Ledger }
+import ./legs { Date }
 import ./overlaps
 import ./postings { Posting }
 import ./report
@@ -21,10 +22,11 @@ data Options {
   charts: cli.File,   // the earning charts, as JSON
   trips: cli.File,    // the booked and flown legs, as JSON
   settle: cli.File?,  // print the lines to append to this CSV file, in place of the report
-}
+  through: Date?,     // with --settle, let trips that end after this YYYY-MM-DD wait
+} where through is none or settle is not none, "--through needs --settle"
 
 Options is cli.Cli {
-  charts as "CHARTS", trips as "TRIPS", settle as "--settle LEDGER"
+  charts as "CHARTS", trips as "TRIPS", settle as "--settle LEDGER", through as "--through DATE"
 }
 
 table Cause   | exit_code: u8 {
@@ -96,6 +98,11 @@ fn already_paid(file: cli.File, bad: overlaps.AlreadyPaid) -> Failure {
   Failure { cause: :bad_data, message }
 }
 
+fn paid_in_waiting_trip(file: cli.File, bad: overlaps.AlreadyPaid) -> Failure {
+  failure = already_paid(file, bad)
+  Failure { ..failure, message: "{failure.message}, which waits for a later --through" }
+}
+
 fn output_lost(reason: io.Error) -> Failure {
   Failure { cause: :output_lost, message: "the output is incomplete: {reason}" }
 }
@@ -160,7 +167,15 @@ fn run(options: Options) {
     posted = read_ledger(file)
     checks.check_names(all_trips) catch e { fail repeated_trip(options.trips, e) }
     overlaps.check_paid(comparisons, posted) catch e { fail already_paid(options.trips, e) }
-    print_postings(settlement.settle(comparisons, posted))
+
+    // Nothing is taken back from a waiting trip, so its flights stay paid, like those of a trip
+    // that's only in the ledger.
+    ready = comparisons.into_filtered(compared => not compared.trip.waits(options.through))
+    if options.through is not none {
+      overlaps.check_paid(ready, posted) catch e { fail paid_in_waiting_trip(options.trips, e) }
+    }
+
+    print_postings(settlement.settle(ready, posted))
     return
   }
 

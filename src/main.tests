@@ -365,7 +365,13 @@ test "every chart in the file reaches every trip" (
   })
 }
 
-fn expect_settling(ledger_csv: Str, all_trips: [Trip], expected: CommandResult) {
+fn expect_settling(
+  ledger_csv: Str,
+  all_trips: [Trip],
+  expected: CommandResult,
+  through: Str? = none,
+) {
+  option = through.map(date => " --through {date}") else ""
   trips_json = json.encode(all_trips)
   files = [
     ("ledger.csv", ledger_csv.bytes),
@@ -374,22 +380,20 @@ fn expect_settling(ledger_csv: Str, all_trips: [Trip], expected: CommandResult) 
   ]
 
   scenarios.run(main, autostart: false, files: files, () => {
-    expect run_command("--settle ledger.csv charts trips") == expected
+    expect run_command("--settle ledger.csv{option} charts trips") == expected
     expect scenarios.read_file("ledger.csv") == ledger_csv
   })
 }
 
 // It also appends the lines, and expects nothing from a second run.
-fn expect_settlement(ledger_csv: Str, all_trips: [Trip], stdout: Str) {
-  expect_settling(ledger_csv, all_trips, CommandResult { stdout })
-  expect_settling(ledger_csv + stdout, all_trips, CommandResult {})
+fn expect_settlement(ledger_csv: Str, all_trips: [Trip], stdout: Str, through: Str? = none) {
+  expect_settling(ledger_csv, all_trips, CommandResult { stdout }, through)
+  expect_settling(ledger_csv + stdout, all_trips, CommandResult {}, through)
 }
 
-fn expect_unsettled(ledger_csv: Str, all_trips: [Trip], message: Str) {
-  expect_settling(ledger_csv, all_trips, CommandResult {
-    exit_code: 1,
-    stderr: "miles: {message}\n",
-  })
+fn expect_unsettled(ledger_csv: Str, all_trips: [Trip], message: Str, through: Str? = none) {
+  refusal = CommandResult { exit_code: 1, stderr: "miles: {message}\n" }
+  expect_settling(ledger_csv, all_trips, refusal, through)
 }
 
 fn storm() -> Trip {
@@ -536,5 +540,140 @@ test "a missing ledger exits with 2, and doesn't count as empty" with scenarios 
   with_files(one_chart, each(one_trip, "[]"), () => {
     expect run_command("--settle x charts trips")
       == CommandResult { exit_code: 2, stderr: "miles: x: no such file or folder\n" }
+  })
+}
+
+// This is day 31, so day 32 is the first of April.
+const march = "2026-03-31"
+
+fn last_day() -> Trip { as_booked("Last day", "31 ZA100 BOS-JFK").of("M2") }
+
+test "a recent trip waits, and gets no top-up that would be taken back" with scenarios {
+  booked = "32 ZA1 JFK-LAX / airline"
+  in_march = """
+    M2,Last day,flown,2026-03-31,ZA,100,BOS,JFK,500
+    M1,"Storm, Miami",flown,2026-03-02,ZA,21,JFK,LAX,3086
+    M1,"Storm, Miami",flown,2026-03-09,ZA,22,LAX,JFK,3086
+    M1,"Storm, Miami",top-up,2026-03-02,ZA,210,JFK,MIA,1202
+
+    """
+  expect_settlement("", [named("West", booked, ""), last_day(), storm()], in_march, through: march)
+
+  reported = [named("West", booked, "32 ZB7 JFK-LAX"), last_day(), storm()]
+  in_april = """
+    M1,West,flown,2026-04-01,ZB,7,JFK,LAX,1235
+    M1,West,top-up,2026-04-01,ZA,1,JFK,LAX,1234
+
+    """
+  expect_settlement(in_march, reported, in_april, through: "2026-04-30")
+}
+
+test "if every trip waits, nothing is printed" with scenarios {
+  all_trips = [
+    named("Skipped the return", "28 ZA1 JFK-LAX, 33 ZA2 LAX-JFK / passenger", "28 ZA1 JFK-LAX"),
+    named("Stranded overnight", "31 ZA560 ORD-SEA / airline", "32 ZA560 ORD-SEA").of("M2"),
+    as_booked("Date line", "32 ZA8 HND-HNL, 31 ZA9 HNL-LAX").of("M3"),
+  ]
+
+  expect_settlement("", all_trips, "", through: march)
+}
+
+test "a waiting trip keeps its miles, and a trip with no legs doesn't wait" with scenarios {
+  had = """
+    M1,West,top-up,2026-04-01,ZA,1,JFK,LAX,2469
+    M2,East,top-up,2026-03-20,ZA,2,LAX,JFK,2469
+    M3,Entered by mistake,flown,2026-04-05,ZA,100,BOS,JFK,500
+
+    """
+  all_trips = [
+    named("West", "32 ZA1 JFK-LAX / airline", "32 ZB7 JFK-LAX"),
+    named("East", "20 ZA2 LAX-JFK / airline", "20 ZB8 LAX-JFK").of("M2"),
+    named("Entered by mistake", "", "").of("M3"),
+  ]
+
+  stdout = """
+    M2,East,flown,2026-03-20,ZB,8,LAX,JFK,1235
+    M2,East,top-up,2026-03-20,ZA,2,LAX,JFK,-1235
+    M3,Entered by mistake,flown,2026-04-05,ZA,100,BOS,JFK,-500
+
+    """
+  expect_settlement(had, all_trips, stdout, through: march)
+}
+
+test "the refusals cover waiting trips too" with scenarios {
+  west = as_booked("West", "41 ZA1 JFK-LAX")
+  had = "M1,Spring,flown,2026-04-10,ZA,1,JFK,LAX,2469\n"
+  paid = "trips: West: 2026-04-10 ZA 1 JFK-LAX is already paid, "
+    + "as 2026-04-10 ZA 1 JFK-LAX, in the trip Spring"
+  expect_unsettled(had, [last_day(), west], paid, through: march)
+
+  lost = as_booked("Somewhere new", "41 ZA3 JFK-QQQ")
+  unknown = "Somewhere new: QQQ isn't a known airport"
+  expect_unsettled("", [last_day(), lost], unknown, through: march)
+
+  repeated = "trips: West: member M1 has two trips with this name"
+  expect_unsettled("", [as_booked("West", "2 ZA1 JFK-LAX"), west], repeated, through: march)
+
+  both_ways = as_booked("Both ways", "31 ZA100 BOS-JFK, 41 ZA101 JFK-BOS").of("M2")
+  twice =
+    "trips: Both ways: 2026-03-31 ZA 100 BOS-JFK also earns miles in another of this member's trips"
+  expect_unsettled("", [last_day(), both_ways], twice, through: march)
+}
+
+const paid_in_april = "M1,April,flown,2026-03-30,ZA,1,JFK,LAX,2469\n"
+
+test "a flight that would stay paid in a waiting trip isn't paid again" with scenarios {
+  (booked, flown, leg) = each(
+    ("", "30 ZA1 JFK-LAX", "ZA 1"),
+    ("", "30 ZB7 JFK-LAX", "ZB 7"),
+    ("30 ZA1 JFK-LAX / airline", "", "ZA 1"),
+  )
+
+  all_trips = [last_day(), named("March", booked, flown), as_booked("April", "35 ZA2 LAX-JFK")]
+  message = "trips: March: 2026-03-30 {leg} JFK-LAX is already paid, "
+    + "as 2026-03-30 ZA 1 JFK-LAX, in the trip April, which waits for a later --through"
+  expect_unsettled(paid_in_april, all_trips, message, through: march)
+}
+
+test "a flight moves out of a trip once that trip no longer waits" with scenarios {
+  all_trips = [as_booked("March", "30 ZA1 JFK-LAX"), as_booked("April", "35 ZA2 LAX-JFK")]
+  expect_settlement(paid_in_april, all_trips, "", through: "2026-03-29")
+
+  paid = "M1,March,flown,2026-03-30,ZA,1,JFK,LAX,2469\n"
+  taken_back = paid_in_april.replace("2469", "-2469")
+  stdout = paid + "M1,April,flown,2026-04-04,ZA,2,LAX,JFK,2469\n" + taken_back
+  expect_settlement(paid_in_april, all_trips, stdout, through: "2026-04-04")
+
+  // It needn't wait for that if the miles were already taken back.
+  expect_settlement(paid_in_april + taken_back, all_trips, paid, through: march)
+}
+
+test "a flight that moves into a waiting trip is taken back now" with scenarios {
+  had = "M1,March,flown,2026-03-30,ZA,1,JFK,LAX,2469\n"
+  all_trips = [named("March", "", ""), as_booked("April", "30 ZA1 JFK-LAX, 35 ZA2 LAX-JFK")]
+  expect_settlement(had, all_trips, had.replace("2469", "-2469"), through: march)
+}
+
+fn expect_wrong_options(options: Str, message: Str) {
+  with_files(one_chart, one_trip, () => {
+    scenarios.write_file("ledger.csv", "")
+    expect run_command("{options} charts trips")
+      == CommandResult { exit_code: 2, stderr: "miles: {message} (see --help)\n" }
+  })
+}
+
+test "--through needs --settle, and a date that the trips file would allow" with scenarios {
+  expect_wrong_options("--through {march}", "--through needs --settle")
+
+  settling = "--settle ledger.csv --through"
+  expect_wrong_options("{settling} 0000-03-31", "--through: must be in the year 1 or later")
+  for date in ["2026-02-30", "2026-3-31", "20260331", "2026-03-31T00:00:00Z", "today"] {
+    expect_wrong_options("{settling} {date}", "--through must be a date, such as 2026-01-02")
+  }
+}
+
+test "the help shows --through" with scenarios {
+  with_files("[]", "[]", () => {
+    expect run_command("--help").stdout.contains("--through DATE")
   })
 }
