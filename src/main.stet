@@ -5,6 +5,7 @@ import cli
 import io
 import json { Json }
 import system
+import time
 import ./charts { Chart }
 import ./checks
 import ./comparison { Comparison }
@@ -187,8 +188,22 @@ fn run(options: Options) {
   }
 }
 
+// If DATE is forgotten, CHARTS is taken for it, and cli only says that an operand is missing.
+fn lacks_date() -> Bool {
+  args = Env.args()
+  at = args.find_where(arg => arg == "--through") else return false
+  args.get(at + 1) is some(value) and time.Date.parse(value) is none
+}
+
 fn main() -> u8 {
-  options = cli.read<Options>("miles") catch e { return cli.report(e) }
+  options = cli.read<Options>("miles") catch e {
+    if e.reason is :too_few and lacks_date() {
+      return cli.report(cli.invalid("miles", "--through must be a date, such as 2026-01-02"))
+    }
+
+    return cli.report(e)
+  }
+
   run(options) catch failure {
     return io.report(failure.cause.exit_code, "miles: {system.unquoted_line(failure.message)}")
   }

@@ -672,6 +672,16 @@ test "--through needs --settle, and a date that the trips file would allow" with
   }
 }
 
+test "a forgotten date is blamed on --through, and a forgotten operand isn't" with scenarios {
+  settling = "--settle ledger.csv --through"
+  expect_wrong_options(settling, "--through must be a date, such as 2026-01-02")
+
+  stderr = "miles: too few arguments for CHARTS TRIPS: expected 2 (see --help)\n"
+  with_files(one_chart, one_trip, () => {
+    expect run_command("{settling} {march} charts") == CommandResult { exit_code: 2, stderr }
+  })
+}
+
 test "the help shows --through" with scenarios {
   with_files("[]", "[]", () => {
     expect run_command("--help").stdout.contains("--through DATE")
