@@ -168,15 +168,11 @@ fn run(options: Options) {
     posted = read_ledger(file)
     checks.check_names(all_trips) catch e { fail repeated_trip(options.trips, e) }
     overlaps.check_paid(comparisons, posted) catch e { fail already_paid(options.trips, e) }
-
-    // Nothing is taken back from a waiting trip, so its flights stay paid, like those of a trip
-    // that's only in the ledger.
-    ready = comparisons.into_filtered(compared => not compared.trip.waits(options.through))
-    if options.through is not none {
-      overlaps.check_paid(ready, posted) catch e { fail paid_in_waiting_trip(options.trips, e) }
+    lines = settlement.settle_through(comparisons, posted, options.through) catch e {
+      fail paid_in_waiting_trip(options.trips, e)
     }
 
-    print_postings(settlement.settle(ready, posted))
+    print_postings(lines)
     return
   }
 

@@ -3,8 +3,8 @@ import big { Integer }
 import ./comparison { Comparison, adds_up }
 import ./dues { Due, due_to, dues, pays }
 import ./ledger { Balances, Ledger }
-import ./legs { Leg }
-import ./overlaps { earns_in, has_overlap, has_paid_flight, is_one_flight }
+import ./legs { Date, Leg }
+import ./overlaps { check_paid, earns_in, has_overlap, has_paid_flight, is_one_flight }
 import ./postings { Entry, Posting, added_in, added_to }
 import ./trips { TripId }
 
@@ -85,6 +85,21 @@ pub fn settle(comparisons: [Comparison], posted: Ledger) -> List<Posting> {
   }
 
   lines
+}
+
+// Settles the trips that don't wait. The whole file has to have passed check_paid.
+pub fn settle_through(
+  take comparisons: List<Comparison>,
+  posted: Ledger,
+  through: Date?,
+) -> List<Posting> {
+  ready = comparisons.into_filtered(compared => not compared.trip.waits(through))
+
+  // Nothing is taken back from a waiting trip, so its flights stay paid, like those of a trip
+  // that's only in the ledger.
+  if through is not none { check_paid(ready, posted) }
+
+  settle(ready, posted)
 }
 
 spec fn is_appended(before: Ledger, lines: [Posting], after: Ledger) -> Bool {

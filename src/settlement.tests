@@ -1,7 +1,7 @@
 import ./comparison { compare }
-import ./helpers { ledger_of, posting, test_charts, trip }
+import ./helpers { day, ledger_of, posting, test_charts, trip }
 import ./legs { Segment }
-import ./overlaps { AlreadyPaid, check_overlaps, check_paid }
+import ./overlaps { AlreadyPaid, check_overlaps }
 import ./postings { Entry, Kind }
 import ./trips { Trip, TripId }
 
@@ -139,11 +139,20 @@ fn model_lines(compared: Comparison, lines: [Posting]) -> List<Posting> {
   })
 }
 
+fn model_waits(listed: Trip, through: Date?) -> Bool {
+  end = (listed.booked_legs() + listed.flown).map(leg => leg.date).max()
+  end is some(latest) and through is some(last_day) and latest > last_day
+}
+
+// The plans end on days 1 to 3.
+type Day = Int where 0 <= it <= 3
+data Run { plans: Map<Owner, Plan>, through: Day? }
+
 fn read_back(lines: [Posting]) -> Ledger { Ledger.decode(lines.map(next => next.line()).join("")) }
 
 test "one settlement after another matches a plain model, and keeps the rules" (
   strays: List<Stray>,
-  runs: [Map<Owner, Plan>; 4],
+  runs: [Run; 4],
 ) {
   var lines = strays.map(stray => Posting {
     ..posting("/ {stray.kind.name} / {stray.paid.leg} / {stray.miles}"),
@@ -151,7 +160,7 @@ test "one settlement after another matches a plain model, and keeps the rules" (
   })
 
   for run in runs {
-    comparisons = run.map((owner, plan) => {
+    comparisons = run.plans.map((owner, plan) => {
       listed = Trip { ..trip(plan.booked, plan.flown), member: owner.member, name: owner.title }
       compare(listed, test_charts())
     })
@@ -163,12 +172,19 @@ test "one settlement after another matches a plain model, and keeps the rules" (
     }
 
     check_paid(comparisons, read_back(lines))
-    printed = settle(comparisons, read_back(lines))
-    expect printed == comparisons.flat_map(compared => model_lines(compared, lines))
+    through: Date? = run.through.map(number => day(number))
+    ready = comparisons.filter(compared => not model_waits(compared.trip, through))
+    if model_refuses(ready, lines) {
+      expect settle_through(comparisons, read_back(lines), through) fails AlreadyPaid { .. }
+      continue
+    }
+
+    printed = settle_through(comparisons, read_back(lines), through)
+    expect printed == ready.flat_map(compared => model_lines(compared, lines))
 
     lines.append(printed)
-    expect settle(comparisons, read_back(lines)) == []
-    for compared in comparisons {
+    expect settle_through(comparisons, read_back(lines), through) == []
+    for compared in ready {
       id = compared.trip.id()
       expect total(lines, line => line.trip == id) == compared.award.miles
       for ours in lines.filter(line => line.trip == id and balance(lines, id, line.entry) > 0) {
