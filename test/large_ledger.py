@@ -32,13 +32,13 @@ def trip(name, flights):
     return dict(name=name, member="M1", status="basic", booked=legs, flown=legs)
 
 
-def check(had, trips, expected):
+def check(had, trips, expected, options=()):
     with open("trips.json", "w") as file:
         json.dump(trips, file)
     with open("ledger.csv", "w") as file:
         file.writelines(had)
 
-    command = [os.environ["PROGRAM"], "--settle", "ledger.csv", "charts.json", "trips.json"]
+    command = [os.environ["PROGRAM"], "--settle", "ledger.csv", *options, "charts.json", "trips.json"]
     printed = subprocess.check_output(command, text=True)
     assert printed == "".join(expected), printed[:500]
 
@@ -57,6 +57,15 @@ check(
     (line(f"Trip {n}", n, 2000) for n in range(line_count)),
     [trip(f"Trip {n}", [n]) for n in listed],
     (line(f"Trip {n}", n, NONSTOP - 2000) for n in listed),
+)
+
+# The same, but the trips after the middle line's day wait.
+through, _ = day_and_number(line_count // 2)
+check(
+    (line(f"Trip {n}", n, 2000) for n in range(line_count)),
+    [trip(f"Trip {n}", [n]) for n in listed],
+    (line(f"Trip {n}", n, NONSTOP - 2000) for n in listed if day_and_number(n)[0] <= through),
+    ["--through", through],
 )
 
 # One trip has all the lines, and they're all taken back.
