@@ -139,8 +139,9 @@ fn run(options: Options) {
   // The lines that are printed settle the checked trips against the ledger that was read, and they
   // meet what settlement.no_flight_stays_paid_twice requires.
   claim before print_postings(lines) {
-    any settlement.settle(compared, against) returned settled {
+    any settlement.settle_through(compared, against, through) returned settled {
       lines == settled
+        and through == options.through
         and not overlaps.has_overlap(compared)
         and not overlaps.has_paid_flight(compared, against)
         and (any read_ledger(_) returned in_file { identical(in_file, against) })

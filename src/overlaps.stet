@@ -27,7 +27,7 @@ pub spec fn is_one_flight(a: Segment, b: Segment) -> Bool {
 }
 
 // The trip earns for this leg's flight, under its number or another.
-spec fn earns_for(compared: Comparison, leg: Segment) -> Bool {
+pub spec fn earns_for(compared: Comparison, leg: Segment) -> Bool {
   any earning: Leg {
     earns_in(compared, earning) and is_one_flight(leg, earning.segment())
   }

@@ -4,7 +4,7 @@ import ./comparison { Comparison, adds_up }
 import ./dues { Due, due_to, dues, pays }
 import ./ledger { Balances, Ledger }
 import ./legs { Date, Leg }
-import ./overlaps { check_paid, earns_in, has_overlap, has_paid_flight, is_one_flight }
+import ./overlaps { check_paid, earns_for, earns_in, has_overlap, has_paid_flight, is_one_flight }
 import ./postings { Entry, Posting, added_in, added_to }
 import ./trips { TripId }
 
@@ -87,12 +87,53 @@ pub fn settle(comparisons: [Comparison], posted: Ledger) -> List<Posting> {
   lines
 }
 
-// Settles the trips that don't wait. The whole file has to have passed check_paid.
+spec fn not_waiting(comparisons: [Comparison], through: Date?) -> [Comparison] {
+  comparisons.filter(compared => not compared.trip.waits(through))
+}
+
+// A trip that's settled now earns for a flight that's paid in one of the member's waiting trips.
+spec fn stays_paid(comparisons: [Comparison], posted: Ledger, through: Date?) -> Bool {
+  any waiting in comparisons {
+    waiting.trip.waits(through) and any entry: Entry {
+      posted.balance(waiting.trip.id(), entry) > 0 and comparisons.any(compared => {
+        not compared.trip.waits(through)
+          and compared.trip.member == waiting.trip.member
+          and earns_for(compared, entry.segment)
+      })
+    }
+  }
+}
+
+// Settles the trips that don't wait.
 pub fn settle_through(
   take comparisons: List<Comparison>,
   posted: Ledger,
   through: Date?,
 ) -> List<Posting> {
+  proved require comparisons.all(compared => adds_up(compared))
+  proved require comparisons.all_distinct(compared => compared.trip.id())
+  proved require not has_paid_flight(comparisons, posted)
+
+  claim fails == stays_paid(old comparisons, posted, through)
+
+  // The other trips get just the lines that they would in a file of their own.
+  claim if succeeds {
+    result == settle(not_waiting(old comparisons, through), posted)
+      and not has_paid_flight(not_waiting(old comparisons, through), posted)
+  }
+
+  // **Exactly its new award,** unless it waits. **A waiting trip's miles stay as they were.**
+  claim if succeeds {
+    every compared in old comparisons {
+      spec trip = compared.trip.id()
+      if compared.trip.waits(through) {
+        result.all(line => line.trip != trip)
+      } else {
+        posted.total(trip) + added_in(result, trip) == compared.award.miles
+      }
+    }
+  }
+
   ready = comparisons.into_filtered(compared => not compared.trip.waits(through))
 
   // Nothing is taken back from a waiting trip, so its flights stay paid, like those of a trip

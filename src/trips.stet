@@ -34,6 +34,10 @@ pub fn Trip.booked_legs(self) -> List<Leg> { @booked.map(booking => booking.leg.
 // A trip that ends after `through` is left for a later settlement. Its last leg needn't be its
 // latest, because of the date line.
 pub fn Trip.waits(self, through: Date?) -> Bool {
+  claim result
+    == (through is some(date)
+      and any leg in @booked.map(booking => booking.leg.value) + @flown { leg.date > date })
+
   last_day = through else return false
   @booked.any(booking => booking.leg.value.date > last_day)
     or @flown.any(leg => leg.date > last_day)
