@@ -221,3 +221,74 @@ pub proof fn no_flight_stays_paid_twice(
     prove added_to(settle(comparisons, before), other_trip, other_entry) == 0
   }
 }
+
+// **Never paid twice,** even if the other trip waits.
+pub proof fn waiting_pays_no_flight_twice(
+  comparisons: List<Comparison>,
+  through: Date?,
+  before: Ledger,
+  after: Ledger,
+  settled: Comparison,
+  entry: Entry,
+  other_trip: TripId,
+  other_entry: Entry,
+) {
+  require comparisons.all(compared => adds_up(compared))
+  require comparisons.all_distinct(compared => compared.trip.id())
+  require not has_overlap(comparisons), not has_paid_flight(comparisons, before)
+  require comparisons.has(settled), not settled.trip.waits(through)
+  require other_trip.member == settled.trip.member, other_trip.name != settled.trip.name
+  require is_one_flight(entry.segment, other_entry.segment)
+
+  claim if settle_through(comparisons, before, through) returns lines {
+    if is_appended(before, lines, after) {
+      after.balance(settled.trip.id(), entry) <= 0 or after.balance(other_trip, other_entry) <= 0
+    }
+  }
+
+  ready = not_waiting(comparisons, through)
+  if has_paid_flight(ready, before) { return }
+  no_flight_stays_paid_twice(
+    ready,
+    before,
+    after,
+    settled.trip.id(),
+    entry,
+    other_trip,
+    other_entry,
+  )
+}
+
+// The second run isn't refused either.
+pub proof fn settling_through_again_prints_nothing(
+  comparisons: List<Comparison>,
+  through: Date?,
+  before: Ledger,
+  after: Ledger,
+) {
+  require comparisons.all(compared => adds_up(compared))
+  require comparisons.all_distinct(compared => compared.trip.id())
+  require not has_paid_flight(comparisons, before)
+
+  claim if settle_through(comparisons, before, through) returns lines {
+    if is_appended(before, lines, after) {
+      not has_paid_flight(comparisons, after)
+        and not stays_paid(comparisons, after, through)
+        and if settle_through(comparisons, after, through) returns again { again.is_empty() }
+    }
+  }
+
+  ready = not_waiting(comparisons, through)
+  settling_again_prints_nothing(ready, before, after)
+  if is_appended(before, settle(ready, before), after) {
+    prove every trip: TripId {
+      every entry: Entry {
+        ready.any(compared => compared.trip.id() == trip)
+          or added_to(settle(ready, before), trip, entry) == 0
+      }
+    }
+
+    prove not has_paid_flight(comparisons, after)
+    prove stays_paid(comparisons, after, through) == stays_paid(comparisons, before, through)
+  }
+}
