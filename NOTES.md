@@ -64,3 +64,4 @@ would hold up nobody else, but would leave an old trip unpaid without a word.
 - Only a trip's legs in the file decide whether it waits. The dates of its ledger entries don't.
 - A flight that moves into a waiting trip is taken back from its old trip now, and paid later.
 - The refusal for a flight that stays paid in a waiting trip comes after all the others.
+- If `--through` is given twice, only the last one is read, as with `--settle`.

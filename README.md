@@ -103,6 +103,28 @@ back. A trip that's only in the ledger is left alone.
 
 A ledger that's missing or can't be read exits with 2.
 
+## Letting recent trips wait
+`--through DATE` goes with `--settle`, and leaves the trips that end after that date for a later
+settlement. Here the trip above, of March 2, waits until the partner has reported its flight, so
+nothing has to be taken back:
+
+    $ touch new.csv
+    $ tmp/main --settle new.csv --through 2026-02-28 samples/charts.json samples/canceled.json
+    $ tmp/main --settle new.csv --through 2026-03-31 samples/charts.json samples/late.json
+    M1,West,flown,2026-03-02,ZB,7,JFK,LAX,1235
+    M1,West,top-up,2026-03-02,ZA,1,JFK,LAX,1234
+
+A trip ends on the latest date of any of its legs, booked or flown, and one with no legs never waits.
+A waiting trip gets no lines, whether it's owed miles or has too many. The others get their usual
+lines. Every refusal above covers the waiting trips too. A DATE that isn't written as in the trips
+file, or `--through` without `--settle`, exits with 2.
+
+**A flight can't move out of a waiting trip,** since that trip keeps its miles. So the file is also
+refused, with exit code 1 and no lines, if a leg would earn in a trip that doesn't wait, and its
+flight or a codeshare of it has a balance above 0 in a waiting trip of that member. To move it, settle
+through the day that the waiting trip ends. Or list that trip with no legs for one run, which takes
+all its miles back until it's settled.
+
 ## Limits
 **Between runs, only legs with a balance are known to have earned.** The ledger has no line for a
 flown leg that earned nothing, or for a booked leg that got no share of a top-up, whether the airline
@@ -161,13 +183,17 @@ The report isn't started until every trip has been compared and has passed them 
 
 **A settlement,** starting from the balances that were read, whatever they are:
 - Each entry is due just what the rule above gives, and the shares of a top-up add up to it.
-- Once the lines are appended, each entry of a trip in the file has what it's due, and each of those
+- A trip waits just when one of its legs, booked or flown, is dated after `--through`. The file's
+  other trips are settled.
+- Once the lines are appended, each entry of a settled trip has what it's due, and each of those
   trips has exactly its new award.
-- No line is for 0 miles, or for a trip that's only in the ledger. Settling again gives no lines.
-- Afterward, a flight with a balance above 0 in one of the file's trips has no such balance in any
-  other trip of that member, under any airline's number.
-- The checks for a repeated name and for a flight that's already paid refuse exactly those, and no
-  line is printed until they and the checks above have passed.
+- No line is for 0 miles, for a waiting trip, or for a trip that's only in the ledger. Settling
+  again, through the same date, gives no lines.
+- Afterward, a flight with a balance above 0 in a settled trip has no such balance in any other trip
+  of that member, waiting or not, under any airline's number.
+- The checks for a repeated name, for a flight that's already paid, and for one that would stay paid
+  in a waiting trip refuse exactly those. No line is printed until they and the checks above have
+  passed.
 
 ## What's checked as it runs
 For every trip, the flown legs have to earn in Stet exactly what the Python module awards, or no
@@ -191,12 +217,13 @@ A trip is also refused if Python doesn't know one of its airports.
   Python's, the rows have to add up to the awards, and the totals to the trips and to the Total. Its
   wording and layout are compared with fixed examples.
 - Reading the ledger's CSV into balances, writing the lines as CSV, their order, and which trips and
-  leg a refusal names. Generated lines are written and read back, and runs of generated settlements
-  are compared with a plain model.
-- Decoding the files' JSON, passing the trips on to the checks and the awards on to the report, the
-  error messages and the exit codes.
+  leg a refusal names. Generated lines are written and read back, and runs of generated settlements,
+  with and without a date, are compared with a plain model.
+- Reading the command line, decoding the files' JSON, passing the trips on to the checks and the
+  awards on to the report, the error messages and the exit codes.
 
 200,000 trips (160 MB) took 1.3 GB, and 16 seconds with 5 charts or 26 with 500. Lining up one trip
 is quadratic in its changed legs: 10,000 booked and 5,000 flown took a second and 230 MB.
 A ledger of a million lines took a second and 440 MB, or 720 MB when every line was taken back.
-Settling those 200,000 trips against one took as long as their report, and 1.6 GB.
+Settling those 200,000 trips against one took as long as their report, and 1.7 GB, with or without
+`--through`.

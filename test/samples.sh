@@ -1,6 +1,6 @@
 #!/bin/sh
 # Runs the built program, with its Python, on the sample trips, and compares the whole report.
-# Then it makes README.md's settlement and correction.
+# Then it makes README.md's settlement and correction, and lets that trip wait instead.
 set -eu
 samples=$(dirname "$0")/../samples
 
@@ -30,3 +30,14 @@ code=0
 settle trips.json > /dev/full 2> errors || code=$?
 test "$code" = 3
 grep -q 'the output is incomplete' errors
+
+through() { "$PROGRAM" --settle new.csv --through "$1" "$samples/charts.json" "$samples/$2"; }
+
+touch new.csv
+through 2026-02-28 canceled.json > lines
+test ! -s lines
+through 2026-03-31 late.json > lines
+diff - lines <<END
+M1,West,flown,2026-03-02,ZB,7,JFK,LAX,1235
+M1,West,top-up,2026-03-02,ZA,1,JFK,LAX,1234
+END
