@@ -137,7 +137,7 @@ fn run(options: Options) {
   }
 
   // The lines that are printed settle the checked trips against the ledger that was read, and they
-  // meet what settlement.no_flight_stays_paid_twice requires.
+  // meet what settlement.waiting_pays_no_flight_twice requires.
   claim before print_postings(lines) {
     any settlement.settle_through(compared, against, through) returned settled {
       lines == settled
