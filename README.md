@@ -152,36 +152,36 @@ member in economy, by the sample charts):
   themselves, so the first week is topped up as canceled, and the last also earns as added.
 
 ## What's proved
-The proofs start from the charts and trips as they were read, and from Python's answers. They stop
-at the awards and the ledger's lines, before those are laid out as text.
+The proofs cover the calculation. They take the charts, the trips and the ledger as they were read,
+and trust Python's distances and cities. Reading the files and printing the results are only tested.
 
-**The charts** that each trip is compared by are all those that were decoded from the charts file,
-unchanged.
+**A leg,** booked or flown, earns just what the rule above gives for its distance, its cabin and the
+member's status. Its chart is the one in force for its carrier on its date, out of all that were
+read. Each bonus is a rounded percent of the base alone.
 
-**A leg,** booked or flown, earns just what the rule above gives for its cabin, the member's status,
-its carrier's latest chart by its own date, and Python's distance for its route. Each bonus is a
-rounded percent of the base alone.
-
-**A trip** that passes the checks below, however its legs are lined up:
-- A replacement earns at least what the legs that the airline changed in it would have. The trip
-  earns at least what all its booked legs would have, apart from those that the passenger changed.
+**A trip** that passes the checks below:
+- It earns at least what its booked legs would have, apart from those that the passenger changed.
+- Each flown leg is credited exactly once, and each booked leg is covered exactly once.
+- A replacement earns at least what the legs that the airline changed in it would have.
 - A top-up is exactly what the rule above gives. So it earns no bonus, and it's never more than the
   legs that the airline changed would have earned.
 - Only a replacement that covers a leg which the airline changed is topped up. The rest earn just
   what was flown, and so does a trip that was flown as booked.
-- Each flown leg is credited exactly once, and each booked leg is covered exactly once.
 
-**The checks** of the charts and trips refuse exactly these:
+Which flown legs replaced which booked ones is only tested. A wrong guess keeps all of these rules,
+but it can let a gain on the way out cancel a top-up on the way home, or pay for both a booked leg
+and the flight that replaced it (see Limits).
+
+**The checks** of the charts and trips refuse exactly these, and no report is started until every
+trip has passed them:
 - Two charts for one carrier and date.
-- A journey that lists a flight twice, repeats a route on one day with no return to its origin's
-  city in between, has a leg that lands where it took off, or goes back by more than a day.
+- A trip's booked legs, or its flown ones, that list a flight twice, repeat a route on one day with
+  no return to its origin's city in between, land where they took off, or go back by more than a day.
 - A change that doesn't say who made it, and flights that were booked and flown in different orders.
 - A flight that would earn in two of a member's trips, whether it was flown, the airline took it
-  away, or a top-up pays for it. Two airlines' legs with one date and route count as one flight.
+  away, or a top-up pays for it.
 
-The report isn't started until every trip has been compared and has passed them all.
-
-**A settlement,** starting from the balances that were read, whatever they are:
+**A settlement,** whatever the ledger held before:
 - Each entry is due just what the rule above gives, and the shares of a top-up add up to it.
 - A trip waits just when one of its legs, booked or flown, is dated after `--through`. The file's
   other trips are settled.
@@ -190,10 +190,14 @@ The report isn't started until every trip has been compared and has passed them 
 - No line is for 0 miles, for a waiting trip, or for a trip that's only in the ledger. Settling
   again, through the same date, gives no lines.
 - Afterward, a flight with a balance above 0 in a settled trip has no such balance in any other trip
-  of that member, waiting or not, under any airline's number.
-- The checks for a repeated name, for a flight that's already paid, and for one that would stay paid
-  in a waiting trip refuse exactly those. No line is printed until they and the checks above have
-  passed.
+  of that member, waiting or not. A leg with no balance isn't remembered for later runs (see Limits).
+- Its own checks refuse exactly these: two trips with one member and name, a flight that's paid in a
+  trip that's only in the ledger, and one that would stay paid in a waiting trip. No line is printed
+  until they and the checks above have passed.
+
+**Across trips, two legs are one flight** if they have the same date and origin, and either the same
+airline and number, or different airlines and the same destination. So a flight that's reported under
+two dates, or under two numbers of one airline, can still earn twice.
 
 ## What's checked as it runs
 For every trip, the flown legs have to earn in Stet exactly what the Python module awards, or no
