@@ -74,3 +74,82 @@ Each of these was run. Those that pay or take back miles do so with no warning.
   question in NOTES.md. Both of README.md's ways round it work.
 - **Many charts for one airline are slow.** 20,000 trips took 3 seconds with the sample charts, 7
   with 40 charts for their airline, and 45 with 500.
+
+## 2027-01-07, of 2680f29
+This looks where the review above didn't. No code has changed since, so its three bugs are still
+open. Miles and legs are as above, and a changed flight has another number unless it says otherwise.
+
+### What was tried
+- 330,000 generated trips with known replacements: tours with a leg canceled or skipped, open jaws,
+  side trips that weren't booked, ways flown a day early, overnight connections, and kept flights
+  among changed ones. I read a sample of the wrong awards. Apart from the bugs below, they were
+  mostly README.md's Limits, or bug 1 above, which also happens when a way is flown a day early.
+- Python killed during a run (exit code 101, no lines) or paused for a minute, a hostile PYTHONPATH,
+  an empty environment, and the program through a link or without main.foreign.
+- A ledger that's replaced during a run, or that comes a minute late through a named pipe. A reader
+  that waits a minute, and a closed output.
+- Repeated and misplaced JSON names, two lists in one file, the years 1 and 9999, and options in other
+  orders and forms. Trip names with nearly every allowed character, and one of 3 MB, were settled twice.
+- A ledger of five million lines, a million entries in one trip, and one trip of 30,000 kept legs.
+  Each took three seconds or less.
+
+### Bugs
+None of these shapes is among README.md's Limits, and each wrong award comes with no warning.
+
+**1. A tour's skipped or canceled leg is merged with the way home, if the way out was a day late.**
+
+    booked:  03-02 JFK-YYZ (airline),  03-12 YYZ-LAX (passenger),  03-14 LAX-JFK (airline)
+    flown:   03-03 JFK-YYZ,                                        03-14 LAX-BOS,  03-14 BOS-JFK
+
+- Right: 3,605, with no top-up. The member skipped YYZ-LAX, and came home on the booked day by a
+  longer path. Both journeys leave Los Angeles on March 14, and README.md says that they're split
+  wherever both leave the same city. The program does give 3,605 if JFK-YYZ is flown on 03-02.
+- Got: 5,140. The way home covers the skipped leg too, and is topped up by 1,535.
+- It can cost more. Book 03-02 BOS-ATL, 03-09 ATL-SIN (skipped) and 03-11 SIN-BOS, and fly 03-03
+  BOS-ATL and 03-11 SIN-SEA-BOS. Then 11,499 is right, and it gives 20,303.
+- It can underpay. Book 03-02 BOS-LHR, 03-09 LHR-CDG (canceled by the airline) and 03-11 CDG-BOS, and
+  fly 03-03 BOS-LHR and 03-11 CDG-JFK-BOS. By NOTES.md the canceled leg earns its 500, so 7,881 is
+  right. It gives 7,381.
+- It can refuse a good file. Give the first member a second trip, on their own ticket, with ZB's 03-12
+  YYZ-LAX. That leg "also earns miles in another of this member's trips", and nobody gets a report.
+
+**2. A member's own side trip uses up the top-up for a late, shorter way out.**
+
+    booked, both changed by the airline:  03-02 JFK-MIA,  03-02 MIA-LAX
+    flown:                                03-03 JFK-LAX,  03-04 LAX-SFO,  03-04 SFO-LAX
+
+- Right: 4,430. The member reached Los Angeles on March 3, by a path that's due a top-up of 961, and
+  the next day's outing earns its own 1,000. The program does give 4,430 if the outing is on 03-05,
+  or if JFK-LAX is flown on 03-02.
+- Got: 3,469, with no top-up. The report has the outing as part of the airline's rerouting. If the
+  trip was settled before the outing was reported, the next settlement prints -961.
+- The member needn't be late. Book 03-02 JFK-MIA and 03-03 MIA-LAX, and fly ZB's 03-02 JFK-LAX, then
+  03-03 LAX-DEN and 03-05 DEN-LAX. Then 5,152 is right, and it gives 3,430, just as without the side trip.
+- A side trip that was booked and skipped is paid for. Book 03-02 JFK-LAX (airline) and 03-04
+  LAX-SFO-LAX (passenger), and fly ZB's 03-03 JFK-MIA-LAX. Then 2,469 is right, and it gives 3,469.
+
+**3. A diverted flight can cover another booking, while its own is paid as canceled.** It takes a
+route that's booked twice in a day, so it's rare.
+
+    booked on 03-02:  ZA 1 BOS-DCA (passenger),  ZA 2 DCA-BOS (passenger),  ZA 3 BOS-DCA (airline)
+    flown on 03-02:   ZA 3 BOS-IAD
+
+- Right: 500, as it gives if ZA 3 lands at DCA. This needs no guess: by NOTES.md a flight is its date,
+  carrier, number and origin, and by README.md a booked flight that was flown covers itself.
+- Got: 1,000. The flown ZA 3 covers ZA 1, and the booked ZA 3 is "canceled, by the airline" and topped
+  up in full, so that flight earns twice.
+
+### For the owner to decide
+Each of these was run, and gives no warning.
+- **A same-day return from the wrong city goes wrong even with no connection.** README.md's Limits
+  gives this shape only with one, though it follows from NOTES.md's rule for stopovers. Book 03-02
+  JFK-LAX, which is diverted to SFO, and 03-02 LAX-JFK, which the passenger skips. That gives 4,938,
+  and 2,580 if the return was booked for 03-03.
+- **A rebooking that's filed as a trip of its own earns twice.** One trip has 03-02 JFK-LAX, canceled
+  by the airline, and another has the same flight number flown on 03-03. Each gets 2,469. In one trip
+  they'd get 2,469 together.
+- **A settlement reprices old trips by the status in the file.** If the file is made with each
+  member's status today, a JFK-LAX that was settled as basic gets 1,235 more once the member is gold,
+  and loses them again when that lapses. README.md doesn't say which day's status to give.
+- **`--settle /dev/stdin` takes a closed or used-up input for an empty ledger,** and so pays everything
+  again. That happens with `<&-`, or if the trips are piped to /dev/stdin too.
