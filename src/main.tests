@@ -687,3 +687,14 @@ test "the help shows --through" with scenarios {
     expect run_command("--help").stdout.contains("--through DATE")
   })
 }
+
+const paid_in_march = "M1,West,flown,2026-03-02,ZA,1,JFK,LAX,2469\n"
+
+const reused_name = "trips: West: the ledger pays a trip of this name for other dates. "
+  + "Rename this one, or to move that one, list it with no legs for one run"
+
+test "a reused name doesn't take back an earlier trip's miles, even if it waits" with scenarios {
+  all_trips = [last_day(), as_booked("West", "63 ZA1 JFK-LAX")]
+  expect_unsettled(paid_in_march, all_trips, reused_name)
+  expect_unsettled(paid_in_march, all_trips, reused_name, through: march)
+}
