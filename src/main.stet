@@ -16,6 +16,7 @@ import ./overlaps
 import ./postings { Posting }
 import ./report
 import ./settlement
+import ./takebacks
 import ./trips { Trip }
 
 // Compares the old and the new frequent flyer awards for each trip.
@@ -148,6 +149,13 @@ fn run(options: Options) {
         and any checks.check_trips(checked) returned _ {
           compared.map(each => each.trip) == checked
         }
+    }
+  }
+
+  // **Miles aren't taken back by mistake.**
+  claim before print_postings(lines) {
+    any checks.check_trips(checked) returned _ {
+      any read_ledger(_) returned in_file { takebacks.spares_namesakes(lines, checked, in_file) }
     }
   }
 
