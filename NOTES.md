@@ -1,12 +1,5 @@
 # Notes
 
-## Open questions
-**What should `--through` do when a flight has moved out of a waiting trip, into one that's settled
-now?** The ticket gives the settled trip its lines, and leaves the waiting trip's miles alone. Then
-the flight would be paid in both, against rules 7 and 10. So the file is refused, as it is when the
-paid trip is only in the ledger. The other way to keep those rules is to let both trips wait, which
-would hold up nobody else, but would leave an old trip unpaid without a word.
-
 ## Rules that must always hold
 1. A top-up is never more than the legs that the airline changed would have earned, and their
    replacement never earns less than those legs would have.
@@ -63,5 +56,6 @@ would hold up nobody else, but would leave an old trip unpaid without a word.
 - The charts and trips are checked before the ledger is read, so their refusals come first.
 - Only a trip's legs in the file decide whether it waits. The dates of its ledger entries don't.
 - A flight that moves into a waiting trip is taken back from its old trip now, and paid later.
-- The refusal for a flight that stays paid in a waiting trip comes after all the others.
+- A flight that would stay paid in a waiting trip refuses the file, since letting both trips wait
+  would leave an old trip unpaid without a word. That refusal comes after all the others.
 - If `--through` is given twice, only the last one is read, as with `--settle`.

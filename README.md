@@ -97,6 +97,9 @@ back. A trip that's only in the ledger is left alone.
 - A leg that would earn, if its flight or a codeshare of it has a balance above 0 in a trip of that
   member that's only in the ledger. To move a flight between trips, or rename a trip, list both.
 - Two trips in the file with one member and name.
+- A name that seems reused: the trip has legs, and entries with a balance above 0, but none of those
+  is dated within a day of any of its legs, booked or flown. To really move a trip that far, list it
+  with no legs for one run.
 - A ledger line without those nine fields, in the forms that the trips file allows. Its airports
   needn't be known ones.
 - A last line with no line ending, since its miles may have been cut short.
@@ -123,13 +126,17 @@ file, or `--through` without `--settle`, exits with 2.
 refused, with exit code 1 and no lines, if a leg would earn in a trip that doesn't wait, and its
 flight or a codeshare of it has a balance above 0 in a waiting trip of that member. To move it, settle
 through the day that the waiting trip ends. Or list that trip with no legs for one run, which takes
-all its miles back until it's settled.
+all its miles back until it's settled. Only that way works if its name would then seem reused.
 
 ## Limits
 **Between runs, only legs with a balance are known to have earned.** The ledger has no line for a
 flown leg that earned nothing, or for a booked leg that got no share of a top-up, whether the airline
 took it away or the top-up paid for it. Such a flight can earn in another trip in a later run, though
 the two trips would be refused in one file. To catch that, list the earlier trip too.
+
+**A reused name is caught only by its dates.** If any paid entry is within a day of any leg, the two
+trips are taken for one, and the earlier one's miles are taken back. So is a paid leg that's just
+left out of its trip.
 
 **The ledger isn't locked.** Append one run's lines before you start the next, or both may pay.
 

@@ -63,6 +63,8 @@ pub fn dues(earned: Award) -> List<Due> {
     due.miles == 0 or earned.credits.any(credit => pays(credit, due))
   }
 
+  claim every due in result { due.miles >= 0 }
+
   var flown = List<Due>(), top_ups = List<Due>()
   for at, credit in earned.credits {
     invariant (flown + top_ups).sum(due => due.miles)

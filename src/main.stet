@@ -95,6 +95,12 @@ fn repeated_trip(file: cli.File, bad: checks.RepeatedTrip) -> Failure {
   Failure { cause: :bad_data, message }
 }
 
+fn reused_name(file: cli.File, bad: takebacks.ReusedName) -> Failure {
+  message = "{file.text()}: {bad.trip}: the ledger pays a trip of this name for other dates. "
+    + "Rename this one, or to move that one, list it with no legs for one run"
+  Failure { cause: :bad_data, message }
+}
+
 fn already_paid(file: cli.File, bad: overlaps.AlreadyPaid) -> Failure {
   message = "{file.text()}: {bad.trip}: {bad.leg} is already paid, as {bad.paid_as}, in the trip {bad.paid_in}"
   Failure { cause: :bad_data, message }
@@ -155,7 +161,10 @@ fn run(options: Options) {
   // **Miles aren't taken back by mistake.**
   claim before print_postings(lines) {
     any checks.check_trips(checked) returned _ {
-      any read_ledger(_) returned in_file { takebacks.spares_namesakes(lines, checked, in_file) }
+      any read_ledger(_) returned in_file {
+        takebacks.spares_namesakes(lines, checked, in_file)
+          and not checked.any(trip => takebacks.has_reused_name(trip, in_file))
+      }
     }
   }
 
@@ -177,6 +186,7 @@ fn run(options: Options) {
     posted = read_ledger(file)
     checks.check_names(all_trips) catch e { fail repeated_trip(options.trips, e) }
     overlaps.check_paid(comparisons, posted) catch e { fail already_paid(options.trips, e) }
+    takebacks.check_dates(all_trips, posted) catch e { fail reused_name(options.trips, e) }
     lines = settlement.settle_through(comparisons, posted, options.through) catch e {
       fail paid_in_waiting_trip(options.trips, e)
     }

@@ -622,6 +622,8 @@ test "the refusals cover waiting trips too" with scenarios {
 
 const paid_in_april = "M1,April,flown,2026-03-30,ZA,1,JFK,LAX,2469\n"
 
+fn april() -> Trip { as_booked("April", "31 ZA3 JFK-LAX, 35 ZA2 LAX-JFK") }
+
 test "a flight that would stay paid in a waiting trip isn't paid again" with scenarios {
   (booked, flown, leg) = each(
     ("", "30 ZA1 JFK-LAX", "ZA 1"),
@@ -629,19 +631,22 @@ test "a flight that would stay paid in a waiting trip isn't paid again" with sce
     ("30 ZA1 JFK-LAX / airline", "", "ZA 1"),
   )
 
-  all_trips = [last_day(), named("March", booked, flown), as_booked("April", "35 ZA2 LAX-JFK")]
+  all_trips = [last_day(), named("March", booked, flown), april()]
   message = "trips: March: 2026-03-30 {leg} JFK-LAX is already paid, "
     + "as 2026-03-30 ZA 1 JFK-LAX, in the trip April, which waits for a later --through"
   expect_unsettled(paid_in_april, all_trips, message, through: march)
 }
 
 test "a flight moves out of a trip once that trip no longer waits" with scenarios {
-  all_trips = [as_booked("March", "30 ZA1 JFK-LAX"), as_booked("April", "35 ZA2 LAX-JFK")]
+  all_trips = [as_booked("March", "30 ZA1 JFK-LAX"), april()]
   expect_settlement(paid_in_april, all_trips, "", through: "2026-03-29")
 
   paid = "M1,March,flown,2026-03-30,ZA,1,JFK,LAX,2469\n"
   taken_back = paid_in_april.replace("2469", "-2469")
-  stdout = paid + "M1,April,flown,2026-04-04,ZA,2,LAX,JFK,2469\n" + taken_back
+  stdout = paid
+    + "M1,April,flown,2026-03-31,ZA,3,JFK,LAX,2469\n"
+    + "M1,April,flown,2026-04-04,ZA,2,LAX,JFK,2469\n"
+    + taken_back
   expect_settlement(paid_in_april, all_trips, stdout, through: "2026-04-04")
 
   // It needn't wait for that if the miles were already taken back.
@@ -690,11 +695,58 @@ test "the help shows --through" with scenarios {
 
 const paid_in_march = "M1,West,flown,2026-03-02,ZA,1,JFK,LAX,2469\n"
 
-const reused_name = "trips: West: the ledger pays a trip of this name for other dates. "
+const name_in_use = "trips: West: the ledger pays a trip of this name for other dates. "
   + "Rename this one, or to move that one, list it with no legs for one run"
 
 test "a reused name doesn't take back an earlier trip's miles, even if it waits" with scenarios {
   all_trips = [last_day(), as_booked("West", "63 ZA1 JFK-LAX")]
-  expect_unsettled(paid_in_march, all_trips, reused_name)
-  expect_unsettled(paid_in_march, all_trips, reused_name, through: march)
+  expect_unsettled(paid_in_march, all_trips, name_in_use)
+  expect_unsettled(paid_in_march, all_trips, name_in_use, through: march)
+}
+
+test "a trip that would give up its only paid flight has to be emptied first" with scenarios {
+  moved = as_booked("March", "30 ZA1 JFK-LAX")
+  left = as_booked("April", "35 ZA2 LAX-JFK")
+  through = each("2026-03-29", march, "2026-04-04")
+  expect_unsettled(paid_in_april, [moved, left], name_in_use.replace("West", "April"), through)
+
+  lines = "M1,March,flown,2026-03-30,ZA,1,JFK,LAX,2469\n" + paid_in_april.replace("2469", "-2469")
+  expect_settlement(paid_in_april, [moved, named("April", "", "")], lines, through: march)
+  expect_settlement(
+    paid_in_april + lines,
+    [moved, left],
+    "M1,April,flown,2026-04-04,ZA,2,LAX,JFK,2469\n",
+  )
+}
+
+test "a trip is corrected if it's near a paid date, or if it was emptied" with scenarios {
+  had = """
+    M1,A day out,flown,2026-03-02,ZA,1,JFK,LAX,2469
+    M2,Emptied,flown,2026-03-02,ZA,1,JFK,LAX,2469
+    M3,Emptied before,flown,2026-03-02,ZA,1,JFK,LAX,2469
+    M3,Emptied before,flown,2026-03-02,ZA,1,JFK,LAX,-2469
+    M4,Flown weeks late,top-up,2026-03-02,ZA,1,JFK,LAX,2469
+    M5,One leg too many,flown,2026-03-02,ZA,1,JFK,LAX,2469
+    M5,One leg too many,flown,2026-04-20,ZA,2,LAX,JFK,2469
+
+    """
+  all_trips = [
+    as_booked("A day out", "3 ZA1 JFK-LAX"),
+    named("Emptied", "", "").of("M2"),
+    as_booked("Emptied before", "63 ZA1 JFK-LAX").of("M3"),
+    named("Flown weeks late", "2 ZA1 JFK-LAX / airline", "46 ZA1 JFK-LAX").of("M4"),
+    as_booked("One leg too many", "2 ZA1 JFK-LAX").of("M5"),
+  ]
+
+  stdout = """
+    M1,A day out,flown,2026-03-03,ZA,1,JFK,LAX,2469
+    M1,A day out,flown,2026-03-02,ZA,1,JFK,LAX,-2469
+    M2,Emptied,flown,2026-03-02,ZA,1,JFK,LAX,-2469
+    M3,Emptied before,flown,2026-05-02,ZA,1,JFK,LAX,2469
+    M4,Flown weeks late,flown,2026-04-15,ZA,1,JFK,LAX,2469
+    M4,Flown weeks late,top-up,2026-03-02,ZA,1,JFK,LAX,-2469
+    M5,One leg too many,flown,2026-04-20,ZA,2,LAX,JFK,-2469
+
+    """
+  expect_settlement(had, all_trips, stdout)
 }

@@ -79,6 +79,11 @@ pub fn settle(comparisons: [Comparison], posted: Ledger) -> List<Posting> {
     comparisons.any(compared => corrects(line, compared, posted))
   }
 
+  // Miles are taken back only from a balance above 0.
+  claim every line in result {
+    line.miles.value() > 0 or posted.balance(line.trip, line.entry) > 0
+  }
+
   var lines = List<Posting>()
   for compared in comparisons {
     lines.append(lines_for(compared.trip.id(), still_owed(compared, posted)))

@@ -1,8 +1,10 @@
+import time
 import ./comparison { compare }
 import ./helpers { day, ledger_of, posting, test_charts, trip }
 import ./legs { Segment }
 import ./overlaps { AlreadyPaid, check_overlaps }
 import ./postings { Entry, Kind }
+import ./takebacks { ReusedName, check_dates }
 import ./trips { Trip, TripId }
 
 fn expect_lines(booked: Str, flown: Str, had: [Str], expected: [Str]) {
@@ -65,6 +67,7 @@ table Plan   | booked: Str                     | flown: Str {
   downgraded | "2 ZA1 JFK-LAX first / airline" | "2 ZA1 JFK-LAX"
   diverted   | "1 ZA1 JFK-LAX / airline"       | "1 ZA1 JFK-MIA"
   rerouted   | "1 ZA2 JFK-MIA / airline, 1 ZA3 MIA-LAX / airline" | "2 ZB7 JFK-LAX"
+  later      | "3 ZA1 JFK-LAX"                 | "3 ZA1 JFK-LAX"
   capped     | "1 ZA2 JFK-MIA / passenger, 1 ZA3 MIA-LAX / airline" | "3 ZX7 JFK-LAX"
 }
 
@@ -111,6 +114,16 @@ fn model_refuses(comparisons: [Comparison], lines: [Posting]) -> Bool {
       leg => unlisted.any(line => is_paid_for(lines, line, compared.trip.member, leg.segment()))
     )
   })
+}
+
+fn model_reuses_name(listed: Trip, lines: [Posting]) -> Bool {
+  legs = listed.booked_legs() + listed.flown
+  paid = lines
+    .filter(line => line.trip == listed.id() and balance(lines, line.trip, line.entry) > 0)
+    .map(line => line.entry.segment.date)
+  not legs.is_empty()
+    and not paid.is_empty()
+    and paid.all(date => legs.all(leg => time.days_between(date, leg.date).abs() > 1))
 }
 
 fn model_lines(compared: Comparison, lines: [Posting]) -> List<Posting> {
@@ -172,6 +185,13 @@ test "one settlement after another matches a plain model, and keeps the rules" (
     }
 
     check_paid(comparisons, read_back(lines))
+    all_trips = comparisons.map(compared => compared.trip)
+    if all_trips.any(listed => model_reuses_name(listed, lines)) {
+      expect check_dates(all_trips, read_back(lines)) fails ReusedName { .. }
+      continue
+    }
+
+    check_dates(all_trips, read_back(lines))
     through: Date? = run.through.map(number => day(number))
     ready = comparisons.filter(compared => not model_waits(compared.trip, through))
     if model_refuses(ready, lines) {
@@ -183,6 +203,7 @@ test "one settlement after another matches a plain model, and keeps the rules" (
     expect printed == ready.flat_map(compared => model_lines(compared, lines))
 
     lines.append(printed)
+    expect check_dates(all_trips, read_back(lines)) succeeds
     expect settle_through(comparisons, read_back(lines), through) == []
     for compared in ready {
       id = compared.trip.id()

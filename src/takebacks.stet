@@ -1,9 +1,9 @@
-// When a settlement may take miles back.
+// Refuses a settlement that would take miles back by mistake.
 import time
 import ./ledger { Ledger }
 import ./legs { Leg }
 import ./postings { Entry, Posting }
-import ./trips { Trip }
+import ./trips { Name, Trip }
 
 spec fn all_legs(trip: Trip) -> [Leg] { trip.booked.map(booking => booking.leg.value) + trip.flown }
 
@@ -23,5 +23,34 @@ pub spec fn spares_namesakes(lines: [Posting], trips: [Trip], posted: Ledger) ->
         all_legs(trip).is_empty() or is_recognized(trip, posted)
       }
     }
+  }
+}
+
+pub spec fn has_reused_name(trip: Trip, posted: Ledger) -> Bool {
+  not all_legs(trip).is_empty()
+    and (any entry: Entry { posted.balance(trip.id(), entry) > 0 })
+    and not is_recognized(trip, posted)
+}
+
+fn reuses_name(trip: Trip, posted: Ledger) -> Bool {
+  claim result == has_reused_name(trip, posted)
+
+  balances = posted.by_trip.get(trip.id()) else return false
+  days = Set.of((trip.booked_legs() + trip.flown).map(leg => Int(leg.date.day_number())))
+  not days.is_empty()
+    and balances.by_entry.any((_, miles) => miles.sign() > 0)
+    and not balances.by_entry.any((entry, miles) => {
+      day = Int(entry.segment.date.day_number())
+      miles.sign() > 0 and (days.has(day - 1) or days.has(day) or days.has(day + 1))
+    })
+}
+
+pub data ReusedName { trip: Name }
+
+pub fn check_dates(trips: [Trip], posted: Ledger) {
+  claim fails == trips.any(trip => has_reused_name(trip, posted))
+
+  for trip in trips {
+    if reuses_name(trip, posted) { fail ReusedName { trip: trip.name } }
   }
 }
