@@ -750,3 +750,14 @@ test "a trip is corrected if it's near a paid date, or if it was emptied" with s
     """
   expect_settlement(had, all_trips, stdout)
 }
+
+const overnight = "2 ZA1 JFK-LAX / airline, 3 ZA2 LAX-JFK"
+
+test "a partner's flight that's listed last isn't paid on top of the full top-up" with scenarios {
+  all_trips = [last_day(), named("Reported late", overnight, "3 ZA2 LAX-JFK, 2 ZB7 JFK-LAX")]
+  message = "trips: Reported late: 2026-03-02 ZB 7 JFK-LAX seems out of order, "
+    + "since its date and route would also be paid as canceled"
+  expect_refusal(partner_charts, json.encode(all_trips), message)
+  expect_unsettled("", all_trips, message)
+  expect_unsettled("", all_trips, message, through: "2026-03-01")
+}
