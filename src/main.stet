@@ -12,6 +12,7 @@ import ./comparison { Comparison }
 import ./earning
 import ./ledger { Ledger }
 import ./legs { Date }
+import ./misplaced
 import ./overlaps
 import ./postings { Posting }
 import ./report
@@ -134,11 +135,14 @@ fn run(options: Options) {
     }
   }
 
-  // Nothing is printed until every trip has been compared, and no flight earns in two of them.
+  // Nothing is printed until every trip has been compared, no flight earns in two of them, and none
+  // is paid both as canceled and as added.
   claim before io.with_stdout(_) {
     any checks.check_trips(checked) returned _ {
       any overlaps.check_overlaps(compared) returned _ {
-        compared.map(each => each.trip) == checked and not overlaps.has_overlap(compared)
+        compared.map(each => each.trip) == checked
+          and not overlaps.has_overlap(compared)
+          and not compared.any(each => misplaced.pays_both_ways(each.award))
       }
     }
   }
@@ -151,6 +155,7 @@ fn run(options: Options) {
         and through == options.through
         and not overlaps.has_overlap(compared)
         and not overlaps.has_paid_flight(compared, against)
+        and not compared.any(each => misplaced.pays_both_ways(each.award))
         and (any read_ledger(_) returned in_file { identical(in_file, against) })
         and any checks.check_trips(checked) returned _ {
           compared.map(each => each.trip) == checked
