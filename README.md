@@ -64,6 +64,10 @@ city, the journeys are also split where they stop over.
 A replacement's top-up is what its flown legs fall short of all its booked legs, but never more than
 the booked legs that the airline changed would have earned, with their minimums and bonuses.
 
+A trip is refused if its report would show one leg as canceled by the airline, and another as added,
+with the same date, origin and destination airports. The added leg seems out of order, as when a
+partner's late report is put at the end of `flown`. Move it to where it was flown.
+
 ## Settling
 `--settle LEDGER` prints the lines to append to a ledger, in place of the report. It writes no file.
 Here the airline has canceled a flight, so the member is due a top-up:
@@ -137,6 +141,11 @@ the two trips would be refused in one file. To catch that, list the earlier trip
 **A reused name is caught only by its dates.** If any paid entry is within a day of any leg, the two
 trips are taken for one, and the earlier one's miles are taken back. So is a paid leg that's just
 left out of its trip.
+
+**A leg that's out of order is caught only if it has the canceled leg's date and airports.** A
+replacement on the next day, through a hub or from another airport is still paid on top of the full
+top-up if it's listed in the wrong place. Nor is it caught if either leg is lined up with others, and
+so isn't shown as canceled or added.
 
 **The ledger isn't locked.** Append one run's lines before you start the next, or both may pay.
 

@@ -16,6 +16,7 @@ pub table Fault | message: Str {
   other_trip    | "also earns miles in another of this member's trips"
   unexplained   | "wasn't flown as booked, so it needs changed_by"
   swapped       | "is in a different order in the booked and the flown legs"
+  misplaced     | "seems out of order, since its date and route would also be paid as canceled"
 }
 
 pub data BadLeg { trip: Text, leg: Leg, fault: Fault }

@@ -186,6 +186,7 @@ fn run(options: Options) {
   comparisons = all_trips.map(trip => compare(trip, all_charts))
   prove comparisons.map(each => each.trip) == all_trips
   overlaps.check_overlaps(comparisons) catch e { fail bad_leg(options.trips, e) }
+  misplaced.check_places(comparisons) catch e { fail bad_leg(options.trips, e) }
 
   if options.settle is some(file) {
     posted = read_ledger(file)

@@ -761,3 +761,55 @@ test "a partner's flight that's listed last isn't paid on top of the full top-up
   expect_unsettled("", all_trips, message)
   expect_unsettled("", all_trips, message, through: "2026-03-01")
 }
+
+test "a leg that's in order, on another day or the passenger's change isn't refused"
+    with scenarios {
+  own_change = overnight.replace("airline", "passenger")
+  all_trips = [
+    named("In order", overnight, "2 ZB7 JFK-LAX, 3 ZA2 LAX-JFK"),
+    named("Back the next day", overnight, "3 ZA2 LAX-JFK, 3 ZB7 JFK-LAX").of("M2"),
+    named("My own change", own_change, "3 ZA2 LAX-JFK, 2 ZB7 JFK-LAX").of("M3"),
+  ]
+
+  stdout = """
+    In order (member M1, basic)
+                Date        Flight  Route    Cabin    Distance   Base  +Cabin  +Status  Miles
+      moved to another airline, by the airline:
+        booked  2026-03-02  ZA 1    JFK-LAX  economy     2,469  2,469       0        0  2,469
+        flown   2026-03-02  ZB 7    JFK-LAX  economy     2,469  1,235       0        0  1,235
+        top-up                                                                          1,234
+      as booked:
+        flown   2026-03-03  ZA 2    LAX-JFK  economy     2,469  2,469       0        0  2,469
+      Old award 3,704, new award 4,938
+
+    Back the next day (member M2, basic)
+                Date        Flight  Route    Cabin    Distance   Base  +Cabin  +Status  Miles
+      canceled, by the airline:
+        booked  2026-03-02  ZA 1    JFK-LAX  economy     2,469  2,469       0        0  2,469
+        top-up                                                                          2,469
+      as booked:
+        flown   2026-03-03  ZA 2    LAX-JFK  economy     2,469  2,469       0        0  2,469
+      added:
+        flown   2026-03-03  ZB 7    JFK-LAX  economy     2,469  1,235       0        0  1,235
+      Old award 3,704, new award 6,173
+
+    My own change (member M3, basic)
+                Date        Flight  Route    Cabin    Distance   Base  +Cabin  +Status  Miles
+      canceled, by the passenger:
+        booked  2026-03-02  ZA 1    JFK-LAX  economy     2,469  2,469       0        0  2,469
+      as booked:
+        flown   2026-03-03  ZA 2    LAX-JFK  economy     2,469  2,469       0        0  2,469
+      added:
+        flown   2026-03-02  ZB 7    JFK-LAX  economy     2,469  1,235       0        0  1,235
+      Old award 3,704, new award 3,704
+
+    Change                    Old award  New award   Gain
+    as booked                     7,407      7,407      0
+    moved to another airline      1,235      2,469  1,234
+    canceled                          0      2,469  2,469
+    added                         2,470      2,470      0
+    Total                        11,112     14,815  3,703
+
+    """
+  expect_report(partner_charts, all_trips, stdout)
+}

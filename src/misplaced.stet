@@ -1,5 +1,8 @@
-// A flown leg that's listed too early or too late is parted from the booking that it replaced.
+// Refuses a flown leg that's listed too early or too late to cover the booking that it replaced.
 import ./award { Award }
+import ./checks { BadLeg }
+import ./comparison { Comparison }
+import ./legs { DatedRoute, Leg }
 
 // One date and route is paid both as canceled by the airline and as added.
 pub spec fn pays_both_ways(earned: Award) -> Bool {
@@ -12,6 +15,61 @@ pub spec fn pays_both_ways(earned: Award) -> Bool {
             and rated.leg.destination == booking.rated.leg.destination
         }
       }
+    }
+  }
+}
+
+fn canceled_routes(earned: Award) -> Set<DatedRoute> {
+  claim every route: DatedRoute {
+    result.has(route) == earned.credits.any(credit => {
+      credit.legs.flown.is_empty()
+        and credit.legs.booked.any(
+          booking => booking.changed_by == :airline and booking.rated.leg.dated_route() == route
+        )
+    })
+  }
+
+  var routes = Set<DatedRoute>()
+  for credit in earned.credits {
+    if not credit.legs.flown.is_empty() { continue }
+
+    for booking in credit.legs.booked {
+      if booking.changed_by == :airline { routes.add(booking.rated.leg.dated_route()) }
+    }
+  }
+
+  routes
+}
+
+fn first_misplaced(earned: Award) -> Leg? {
+  claim (result is not none) == pays_both_ways(earned)
+
+  canceled = canceled_routes(earned)
+  prove every credit in earned.credits {
+    every booking in credit.legs.booked {
+      if credit.legs.flown.is_empty() and booking.changed_by == :airline {
+        canceled.has(booking.rated.leg.dated_route())
+      }
+    }
+  }
+
+  for credit in earned.credits {
+    if not credit.legs.booked.is_empty() { continue }
+
+    for added in credit.legs.flown {
+      if canceled.has(added.leg.dated_route()) { return added.leg }
+    }
+  }
+
+  none
+}
+
+pub fn check_places(comparisons: [Comparison]) {
+  claim fails == comparisons.any(compared => pays_both_ways(compared.award))
+
+  for compared in comparisons {
+    if first_misplaced(compared.award) is some(leg) {
+      fail BadLeg { trip: compared.trip.name, leg, fault: :misplaced }
     }
   }
 }
