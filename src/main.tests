@@ -813,3 +813,11 @@ test "a leg that's in order, on another day or the passenger's change isn't refu
     """
   expect_report(partner_charts, all_trips, stdout)
 }
+
+test "a missing chart doesn't take back miles, even if the trip waits" with scenarios {
+  had = "M1,On a partner,flown,2026-03-02,ZC,7,JFK,LAX,1235\n"
+  all_trips = [last_day(), as_booked("On a partner", "2 ZC7 JFK-LAX")]
+  message = "trips: On a partner: 2026-03-02 ZC 7 JFK-LAX has miles in the ledger, but no chart"
+  expect_unsettled(had, all_trips, message)
+  expect_unsettled(had, all_trips, message, through: "2026-03-01")
+}
