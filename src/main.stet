@@ -173,6 +173,14 @@ fn run(options: Options) {
     }
   }
 
+  claim before print_postings(lines) {
+    any checks.check_trips(checked) returned _ {
+      any read_list<Chart>(file) returned in_file {
+        identical(file, options.charts) and takebacks.spares_uncharted(lines, checked, in_file)
+      }
+    }
+  }
+
   all_charts = read_list<Chart>(options.charts)
   checks.check_charts(all_charts) catch e {
     message = "{options.charts.text()}: {e.chart.carrier} has two charts since {e.chart.since}"

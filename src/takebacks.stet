@@ -1,5 +1,6 @@
 // Refuses a settlement that would take miles back by mistake.
 import time
+import ./charts { Chart }
 import ./ledger { Ledger }
 import ./legs { Leg }
 import ./postings { Entry, Posting }
@@ -52,5 +53,20 @@ pub fn check_dates(trips: [Trip], posted: Ledger) {
 
   for trip in trips {
     if reuses_name(trip, posted) { fail ReusedName { trip: trip.name } }
+  }
+}
+
+spec fn is_charted(leg: Leg, charts: [Chart]) -> Bool {
+  charts.any(chart => chart.carrier == leg.carrier and chart.since <= leg.date)
+}
+
+// A listed leg loses miles only if it has a chart.
+pub spec fn spares_uncharted(lines: [Posting], trips: [Trip], charts: [Chart]) -> Bool {
+  every line in lines {
+    every trip in trips {
+      if line.trip == trip.id() and line.miles.value() < 0 {
+        all_legs(trip).all(leg => leg.segment() != line.entry.segment or is_charted(leg, charts))
+      }
+    }
   }
 }
