@@ -17,6 +17,7 @@
 10. Settling never pays me for a flight that stays paid in another of my trips.
 11. A waiting trip's miles in the ledger stay just as they were.
 12. No trip pays me for one date and route both as canceled by the airline and as added.
+13. Settling never takes back my miles for a listed leg that has no chart.
 
 ## Other rules
 - A leg that the airline canceled, and nothing replaced, earns what it would have. The program knows

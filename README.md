@@ -104,6 +104,8 @@ back. A trip that's only in the ledger is left alone.
 - A name that seems reused: the trip has legs, and entries with a balance above 0, but none of those
   is dated within a day of any of its legs, booked or flown. To really move a trip that far, list it
   with no legs for one run.
+- A leg, booked or flown, that has no chart, if its trip has a balance above 0 for that leg, of either
+  kind. To take those miles back, give its airline a chart at 0%.
 - A ledger line without those nine fields, in the forms that the trips file allows. Its airports
   needn't be known ones.
 - A last line with no line ending, since its miles may have been cut short.
@@ -141,6 +143,11 @@ the two trips would be refused in one file. To catch that, list the earlier trip
 **A reused name is caught only by its dates.** If any paid entry is within a day of any leg, the two
 trips are taken for one, and the earlier one's miles are taken back. So is a paid leg that's just
 left out of its trip.
+
+**A missing chart is caught only by a listed leg's own balance,** with the same date, carrier, number
+and airports. A leg that hasn't been paid just earns nothing, and that can raise or lower a top-up
+that's posted to another leg. If an older chart of the airline is still in the file, the leg is
+repriced by that one.
 
 **A leg that's out of order is caught only if it has the canceled leg's date and airports.** A
 replacement on the next day, through a hub or from another airport is still paid on top of the full

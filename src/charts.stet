@@ -40,7 +40,7 @@ pub fn Chart.status_rate(self, status: Status) -> Percent {
   }
 }
 
-fn Chart.has_started(self, carrier: Str, date: Date) -> Bool {
+pub fn Chart.has_started(self, carrier: Str, date: Date) -> Bool {
   @carrier == carrier and @since <= date
 }
 

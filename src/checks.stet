@@ -17,6 +17,7 @@ pub table Fault | message: Str {
   unexplained   | "wasn't flown as booked, so it needs changed_by"
   swapped       | "is in a different order in the booked and the flown legs"
   misplaced     | "seems out of order, since its date and route would also be paid as canceled"
+  uncharted     | "has miles in the ledger, but no chart"
 }
 
 pub data BadLeg { trip: Text, leg: Leg, fault: Fault }

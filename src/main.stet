@@ -176,7 +176,11 @@ fn run(options: Options) {
   claim before print_postings(lines) {
     any checks.check_trips(checked) returned _ {
       any read_list<Chart>(file) returned in_file {
-        identical(file, options.charts) and takebacks.spares_uncharted(lines, checked, in_file)
+        identical(file, options.charts)
+          and takebacks.spares_uncharted(lines, checked, in_file)
+          and any read_ledger(_) returned against {
+            not checked.any(trip => takebacks.has_lost_chart(trip, in_file, against))
+          }
       }
     }
   }
@@ -201,6 +205,10 @@ fn run(options: Options) {
     checks.check_names(all_trips) catch e { fail repeated_trip(options.trips, e) }
     overlaps.check_paid(comparisons, posted) catch e { fail already_paid(options.trips, e) }
     takebacks.check_dates(all_trips, posted) catch e { fail reused_name(options.trips, e) }
+    takebacks.check_charted(all_trips, all_charts, posted) catch e {
+      fail bad_leg(options.trips, e)
+    }
+
     lines = settlement.settle_through(comparisons, posted, options.through) catch e {
       fail paid_in_waiting_trip(options.trips, e)
     }

@@ -821,3 +821,29 @@ test "a missing chart doesn't take back miles, even if the trip waits" with scen
   expect_unsettled(had, all_trips, message)
   expect_unsettled(had, all_trips, message, through: "2026-03-01")
 }
+
+test "a chart at 0% takes miles back, and other legs with no chart settle" with scenarios {
+  had = """
+    M1,On a partner,flown,2026-03-02,ZB,7,JFK,LAX,1235
+    M2,No partner,top-up,2026-03-02,ZA,1,JFK,LAX,2000
+    M3,Wrong airline,flown,2026-03-02,ZX,1,JFK,LAX,2469
+
+    """
+  all_trips = [
+    as_booked("On a partner", "2 ZB7 JFK-LAX"),
+    named("No partner", "2 ZA1 JFK-LAX / airline", "2 ZX9 JFK-LAX").of("M2"),
+    as_booked("Wrong airline", "2 ZA1 JFK-LAX").of("M3"),
+  ]
+
+  stdout = """
+    M1,On a partner,flown,2026-03-02,ZB,7,JFK,LAX,-1235
+    M2,No partner,top-up,2026-03-02,ZA,1,JFK,LAX,469
+    M3,Wrong airline,flown,2026-03-02,ZA,1,JFK,LAX,2469
+    M3,Wrong airline,flown,2026-03-02,ZX,1,JFK,LAX,-2469
+
+    """
+  with_files(json.encode([chart("ZA", 1, 100), chart("ZB", 1, 0)]), json.encode(all_trips), () => {
+    scenarios.write_file("ledger.csv", had)
+    expect run_command("--settle ledger.csv charts trips") == CommandResult { stdout }
+  })
+}

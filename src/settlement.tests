@@ -1,10 +1,11 @@
 import time
+import ./checks { BadLeg }
 import ./comparison { compare }
 import ./helpers { day, ledger_of, posting, test_charts, trip }
 import ./legs { Segment }
 import ./overlaps { AlreadyPaid, check_overlaps }
 import ./postings { Entry, Kind }
-import ./takebacks { ReusedName, check_dates }
+import ./takebacks { ReusedName, check_charted, check_dates }
 import ./trips { Trip, TripId }
 
 fn expect_lines(booked: Str, flown: Str, had: [Str], expected: [Str]) {
@@ -126,6 +127,17 @@ fn model_reuses_name(listed: Trip, lines: [Posting]) -> Bool {
     and paid.all(date => legs.all(leg => time.days_between(date, leg.date).abs() > 1))
 }
 
+// It goes by the legs that the report would mark "no chart".
+fn model_lost_chart(compared: Comparison, lines: [Posting]) -> Bool {
+  compared.award.credits
+    .flat_map(credit => credit.legs.booked.map(booking => booking.rated) + credit.legs.flown)
+    .filter(rated => rated.earning is none)
+    .any(rated => lines.any(line => {
+      line.entry.segment == rated.leg.segment()
+        and balance(lines, compared.trip.id(), line.entry) > 0
+    }))
+}
+
 fn model_lines(compared: Comparison, lines: [Posting]) -> List<Posting> {
   id = compared.trip.id()
   var due = List<(Entry, Int)>()
@@ -159,7 +171,7 @@ fn model_waits(listed: Trip, through: Date?) -> Bool {
 
 // The plans end on days 1 to 3.
 type Day = Int where 0 <= it <= 3
-data Run { plans: Map<Owner, Plan>, through: Day? }
+data Run { plans: Map<Owner, Plan>, through: Day?, lacks_partner: Bool }
 
 fn read_back(lines: [Posting]) -> Ledger { Ledger.decode(lines.map(next => next.line()).join("")) }
 
@@ -173,9 +185,10 @@ test "one settlement after another matches a plain model, and keeps the rules" (
   })
 
   for run in runs {
+    all_charts = test_charts().filter(chart => not run.lacks_partner or chart.carrier != "ZB")
     comparisons = run.plans.map((owner, plan) => {
       listed = Trip { ..trip(plan.booked, plan.flown), member: owner.member, name: owner.title }
-      compare(listed, test_charts())
+      compare(listed, all_charts)
     })
 
     check_overlaps(comparisons) catch _ { continue }
@@ -192,6 +205,12 @@ test "one settlement after another matches a plain model, and keeps the rules" (
     }
 
     check_dates(all_trips, read_back(lines))
+    if comparisons.any(compared => model_lost_chart(compared, lines)) {
+      expect check_charted(all_trips, all_charts, read_back(lines)) fails BadLeg { .. }
+      continue
+    }
+
+    check_charted(all_trips, all_charts, read_back(lines))
     through: Date? = run.through.map(number => day(number))
     ready = comparisons.filter(compared => not model_waits(compared.trip, through))
     if model_refuses(ready, lines) {
@@ -204,6 +223,7 @@ test "one settlement after another matches a plain model, and keeps the rules" (
 
     lines.append(printed)
     expect check_dates(all_trips, read_back(lines)) succeeds
+    expect check_charted(all_trips, all_charts, read_back(lines)) succeeds
     expect settle_through(comparisons, read_back(lines), through) == []
     for compared in ready {
       id = compared.trip.id()

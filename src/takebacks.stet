@@ -1,9 +1,10 @@
 // Refuses a settlement that would take miles back by mistake.
 import time
 import ./charts { Chart }
-import ./ledger { Ledger }
+import ./checks { BadLeg }
+import ./ledger { Balances, Ledger }
 import ./legs { Leg }
-import ./postings { Entry, Posting }
+import ./postings { Entry, Kind, Posting }
 import ./trips { Name, Trip }
 
 spec fn all_legs(trip: Trip) -> [Leg] { trip.booked.map(booking => booking.leg.value) + trip.flown }
@@ -66,6 +67,37 @@ pub spec fn spares_uncharted(lines: [Posting], trips: [Trip], charts: [Chart]) -
     every trip in trips {
       if line.trip == trip.id() and line.miles.value() < 0 {
         all_legs(trip).all(leg => leg.segment() != line.entry.segment or is_charted(leg, charts))
+      }
+    }
+  }
+}
+
+pub spec fn has_lost_chart(trip: Trip, charts: [Chart], posted: Ledger) -> Bool {
+  any leg in all_legs(trip) {
+    not is_charted(leg, charts) and any entry: Entry {
+      entry.segment == leg.segment() and posted.balance(trip.id(), entry) > 0
+    }
+  }
+}
+
+fn is_paid(leg: Leg, balances: Balances) -> Bool {
+  claim result == any entry: Entry { entry.segment == leg.segment() and balances.of(entry) > 0 }
+
+  Kind.all.any(kind => {
+    balances.by_entry.get(Entry { kind, segment: leg.segment() }) is some(miles)
+      and miles.sign() > 0
+  })
+}
+
+pub fn check_charted(trips: [Trip], charts: [Chart], posted: Ledger) {
+  claim fails == trips.any(trip => has_lost_chart(trip, charts, posted))
+
+  for trip in trips {
+    balances = posted.by_trip.get(trip.id()) else continue
+    for leg in trip.booked_legs() + trip.flown {
+      if is_paid(leg, balances)
+          and not charts.any(chart => chart.has_started(leg.carrier, leg.date)) {
+        fail BadLeg { trip: trip.name, leg, fault: :uncharted }
       }
     }
   }
