@@ -847,3 +847,53 @@ test "a chart at 0% takes miles back, and other legs with no chart settle" with 
     expect run_command("--settle ledger.csv charts trips") == CommandResult { stdout }
   })
 }
+
+test "a diverted flight covers its own booking, and no other of its route" with scenarios {
+  evening = "2 ZA1 BOS-DCA / passenger, 2 ZA2 DCA-BOS / passenger, 2 ZA3 BOS-DCA / airline"
+  morning = "2 ZA1 BOS-DCA / airline, 2 ZA2 DCA-BOS / passenger, 2 ZA3 BOS-DCA / passenger"
+  west = "2 ZA1 BOS-LAX / airline"
+  all_trips = [
+    named("Evening shuttle", evening, "2 ZA3 BOS-IAD"),
+    named("Morning shuttle", morning, "2 ZA1 BOS-IAD").of("M2"),
+    named("On by another flight", west, "2 ZA1 BOS-DEN, 2 ZA7 DEN-LAX").of("M3"),
+  ]
+
+  stdout = """
+    Evening shuttle (member M1, basic)
+                Date        Flight  Route    Cabin    Distance  Base  +Cabin  +Status  Miles
+      canceled, by the passenger:
+        booked  2026-03-02  ZA 1    BOS-DCA  economy       399   500       0        0    500
+      canceled, by the passenger:
+        booked  2026-03-02  ZA 2    DCA-BOS  economy       399   500       0        0    500
+      rerouted, by the airline:
+        booked  2026-03-02  ZA 3    BOS-DCA  economy       399   500       0        0    500
+        flown   2026-03-02  ZA 3    BOS-IAD  economy       412   500       0        0    500
+      Old award 500, new award 500
+
+    Morning shuttle (member M2, basic)
+                Date        Flight  Route    Cabin    Distance  Base  +Cabin  +Status  Miles
+      rerouted, by the airline:
+        booked  2026-03-02  ZA 1    BOS-DCA  economy       399   500       0        0    500
+        flown   2026-03-02  ZA 1    BOS-IAD  economy       412   500       0        0    500
+      canceled, by the passenger:
+        booked  2026-03-02  ZA 2    DCA-BOS  economy       399   500       0        0    500
+      canceled, by the passenger:
+        booked  2026-03-02  ZA 3    BOS-DCA  economy       399   500       0        0    500
+      Old award 500, new award 500
+
+    On by another flight (member M3, basic)
+                Date        Flight  Route    Cabin    Distance   Base  +Cabin  +Status  Miles
+      rerouted, by the airline:
+        booked  2026-03-02  ZA 1    BOS-LAX  economy     2,605  2,605       0        0  2,605
+        flown   2026-03-02  ZA 1    BOS-DEN  economy     1,750  1,750       0        0  1,750
+        flown   2026-03-02  ZA 7    DEN-LAX  economy       861    861       0        0    861
+      Old award 2,611, new award 2,611
+
+    Change    Old award  New award  Gain
+    rerouted      3,611      3,611     0
+    canceled          0          0     0
+    Total         3,611      3,611     0
+
+    """
+  expect_report(partner_charts, all_trips, stdout)
+}
