@@ -43,6 +43,25 @@ pub spec fn is_kept_or_changed(legs: Match) -> Bool {
     or legs.booked.all(booking => booking.changed_by is not none)
 }
 
+pub spec fn Match.has_both(self, booking: RatedBooking, rated: RatedLeg) -> Bool {
+  @booked.has(booking) and @flown.has(rated)
+}
+
+// A flight that was both booked and flown is in one match, wherever it landed.
+pub spec fn covers_own_bookings(
+  matches: [Match],
+  booked: [RatedBooking],
+  flown: [RatedLeg],
+) -> Bool {
+  every booking in booked {
+    every rated in flown {
+      if booking.rated.leg.flight() == rated.leg.flight() {
+        matches.any(each => each.has_both(booking, rated))
+      }
+    }
+  }
+}
+
 // Matches the legs between two meetings. Booked legs that nothing replaced stand alone, so that one
 // which the passenger skipped gets no guarantee from one which the airline canceled.
 fn between_meetings(booked: [RatedBooking], flown: [RatedLeg]) -> List<Match> {
@@ -93,6 +112,9 @@ pub fn align(booked: [RatedBooking], flown: [RatedLeg]) -> List<Match> {
 
   // A leg that nobody changed is never swept into a replacement, which its guarantee would top up.
   claim if is_in_step(booked, flown) { result.all(each => is_kept_or_changed(each)) }
+
+  // **A flight that was flown covers its own booking.**
+  claim if is_in_step(booked, flown) { covers_own_bookings(result, booked, flown) }
 
   var matches = List<Match>(), booked_done = 0, flown_done = 0
   for booked_at, booking in booked {

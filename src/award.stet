@@ -1,6 +1,7 @@
 // The new award: what was flown, plus a top-up wherever the airline's change would have cost miles.
 import ./align {
-  Match, RatedBooking, align, all_booked, all_flown, is_as_booked, is_in_step, is_kept_or_changed,
+  Match, RatedBooking, align, all_booked, all_flown, covers_own_bookings, is_as_booked, is_in_step,
+  is_kept_or_changed,
 }
 import ./earning { RatedLeg }
 
@@ -61,6 +62,10 @@ pub fn award(booked: [RatedBooking], flown: [RatedLeg]) -> Award {
 
   // **Undisrupted trips** earn just what was flown.
   claim if is_as_booked(booked, flown) { result.miles == miles_flown(flown) }
+
+  claim if is_in_step(booked, flown) {
+    covers_own_bookings(result.credits.map(each => each.legs), booked, flown)
+  }
 
   matches = align(booked, flown)
   var credits = List<Credit>(), miles = 0

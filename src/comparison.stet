@@ -77,6 +77,20 @@ pub fn compare(trip: Trip, charts: [Chart]) -> Comparison {
     })
   }
 
+  // **A flight that was flown covers its own booking,** wherever it landed.
+  claim if succeeds and is_sound(trip) {
+    every booking in trip.booked {
+      every leg in trip.flown {
+        if leg.flight() == booking.leg.value.flight() {
+          result.award.credits.any(credit => {
+            credit.legs.booked.any(each => each.rated.leg == booking.leg.value)
+              and credit.legs.flown.any(each => each.leg == leg)
+          })
+        }
+      }
+    }
+  }
+
   // The old award is Python's answer for this trip. It's given every chart of the airlines that
   // were flown, and no others.
   claim if succeeds {
