@@ -18,6 +18,7 @@
 11. A waiting trip's miles in the ledger stay just as they were.
 12. No trip pays me for one date and route both as canceled by the airline and as added.
 13. Settling never takes back my miles for a listed leg that has no chart.
+14. A flight that I flew always covers its own booking, wherever it landed.
 
 ## Other rules
 - A leg that the airline canceled, and nothing replaced, earns what it would have. The program knows

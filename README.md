@@ -56,10 +56,13 @@ airports are listed in legacy/mileage.py.
              "cabin": "economy"}]}]
 ```
 
-A booked flight that was flown covers itself. The legs between such flights are split wherever both
-journeys reach or leave the same city, and each piece is one replacement. Close dates are preferred,
-unless the whole trip has moved and the distances fit better. If the member was sent to the wrong
-city, the journeys are also split where they stop over.
+The two journeys are split into pieces, and each piece is one replacement:
+- A flown leg is always with the booked leg that has its date, carrier, number and origin. If it
+  landed where it was booked to, the two stand alone. If it was diverted, they start a replacement,
+  which later legs may join.
+- The rest is a guess. They're split wherever both reach or leave the same city. Close dates are
+  preferred, unless the whole trip has moved and the distances fit better. If the member was sent to
+  the wrong city, they're also split where they stop over.
 
 A replacement's top-up is what its flown legs fall short of all its booked legs, but never more than
 the booked legs that the airline changed would have earned, with their minimums and bonuses.

@@ -1,6 +1,7 @@
 // Lines a trip's flown legs up with its booked ones.
 import ./earning { RatedLeg }
 import ./meetings { meetings }
+import ./splits { parts_a_flight, shared_flights }
 import ./trips { Party }
 
 pub data RatedBooking { rated: RatedLeg, changed_by: Party? }
@@ -66,6 +67,7 @@ pub spec fn covers_own_bookings(
 // which the passenger skipped gets no guarantee from one which the airline canceled.
 fn between_meetings(booked: [RatedBooking], flown: [RatedLeg]) -> List<Match> {
   claim all_booked(result) == booked and all_flown(result) == flown
+  claim covers_own_bookings(result, booked, flown)
 
   if flown.is_empty() {
     return booked.map(booking => Match { booked: [booking], flown: [] })
@@ -74,7 +76,7 @@ fn between_meetings(booked: [RatedBooking], flown: [RatedLeg]) -> List<Match> {
   [Match { booked: copy booked, flown: copy flown }]
 }
 
-// Matches a stretch of the trip in which no booked flight was flown.
+// Matches a stretch of the trip in which no booked flight was flown to its destination.
 fn replacements(booked: [RatedBooking], flown: [RatedLeg]) -> List<Match> {
   claim all_booked(result) == booked and all_flown(result) == flown
   claim if booked.is_empty() and flown.is_empty() { result.is_empty() }
@@ -82,15 +84,21 @@ fn replacements(booked: [RatedBooking], flown: [RatedLeg]) -> List<Match> {
     result.all(each => is_kept_or_changed(each))
   }
 
+  claim covers_own_bookings(result, booked, flown)
+
   if booked.is_empty() or flown.is_empty() { return between_meetings(booked, flown) }
 
+  planned = booked.map(booking => booking.rated)
+  shared = shared_flights(planned, flown)
   var matches = List<Match>(), booked_done = 0, flown_done = 0
-  for next in meetings(booked.map(booking => booking.rated), flown) {
+  for next in meetings(planned, flown, shared) {
     invariant all_booked(matches) == booked[..booked_done]
     invariant all_flown(matches) == flown[..flown_done]
     invariant if booked.all(booking => booking.changed_by is not none) {
       matches.all(each => is_kept_or_changed(each))
     }
+
+    if parts_a_flight(next, shared) { continue }
 
     matches.append(
       between_meetings(booked[booked_done..next.booked], flown[flown_done..next.flown])

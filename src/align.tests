@@ -83,3 +83,12 @@ test "legs that nothing replaced stand alone" {
   expect aligned("1 ZA1 BOS-JFK, 1 ZA2 JFK-LAX, 8 ZA3 LAX-JFK, 8 ZA4 JFK-BOS", "1 ZB1 JFK-LAX")
     == ["BOS-JFK > ", "JFK-LAX > JFK-LAX", "LAX-JFK > ", "JFK-BOS > "]
 }
+
+test "a diverted shuttle starts its own replacement, whichever of the day's it is" {
+  shuttles = "2 ZA1 BOS-DCA, 2 ZA2 DCA-BOS, 2 ZA3 BOS-DCA"
+  expect aligned(shuttles, "2 ZA3 BOS-ORD, 2 ZA9 ORD-DCA")
+    == ["BOS-DCA > ", "DCA-BOS > ", "BOS-DCA > BOS-ORD ORD-DCA"]
+  expect aligned(shuttles, "2 ZA3 BOS-ORD") == ["BOS-DCA > ", "DCA-BOS > ", "BOS-DCA > BOS-ORD"]
+  expect aligned("2 ZA3 BOS-DCA", "2 ZA1 BOS-DCA, 2 ZA2 DCA-BOS, 2 ZA3 BOS-IAD")
+    == [" > BOS-DCA DCA-BOS", "BOS-DCA > BOS-IAD"]
+}

@@ -1,4 +1,4 @@
-// Finds where a booked and a flown journey meet, when they share no flight.
+// Finds where a booked and a flown journey meet, between the flights that were kept.
 //
 // Each journey is read as a row of events: it leaves a city, reaches one, leaves one, and so on.
 // The two rows are lined up as a diff lines up two files, and they meet wherever two events pair
@@ -171,15 +171,18 @@ fn stop_meetings(booked_legs: [RatedLeg], flown_legs: [RatedLeg]) -> List<Meetin
     .map(pair => pair.meeting())
 }
 
-// Returns the meetings in order. One may be listed more than once.
-pub fn meetings(booked: [RatedLeg], flown: [RatedLeg]) -> List<Meeting> {
-  require not booked.is_empty() and not flown.is_empty()
-
+// Adds the meetings that `find` gives between each of the known ones and the next.
+fn fill_in(
+  booked: [RatedLeg],
+  flown: [RatedLeg],
+  known: [Meeting],
+  find: fn([RatedLeg], [RatedLeg]) -> List<Meeting>,
+) -> List<Meeting> {
   ends = Meeting { booked: booked.size, flown: flown.size }
   var found = List<Meeting>(), done = Meeting { booked: 0, flown: 0 }
-  for next in best_pairs(events(booked), events(flown)).map(pair => pair.meeting()) + [ends] {
-    for stop in stop_meetings(booked[done.booked..next.booked], flown[done.flown..next.flown]) {
-      found.push(Meeting { booked: done.booked + stop.booked, flown: done.flown + stop.flown })
+  for next in known + [ends] {
+    for inner in find(booked[done.booked..next.booked], flown[done.flown..next.flown]) {
+      found.push(Meeting { booked: done.booked + inner.booked, flown: done.flown + inner.flown })
     }
 
     found.push(next)
@@ -187,4 +190,28 @@ pub fn meetings(booked: [RatedLeg], flown: [RatedLeg]) -> List<Meeting> {
   }
 
   found
+}
+
+fn guess(booked: [RatedLeg], flown: [RatedLeg]) -> List<Meeting> {
+  if booked.is_empty() or flown.is_empty() { return [] }
+
+  paired = best_pairs(events(booked), events(flown)).map(pair => pair.meeting())
+  fill_in(booked, flown, paired, stop_meetings)
+}
+
+// Booked legs that nothing replaced stand alone, so the journeys are also split between those.
+fn has_split(found: [Meeting], split: Meeting) -> Bool {
+  (split.flown == 0 or found.any(at => at.flown == split.flown and at.booked <= split.booked))
+    and found.any(at => at.flown == split.flown and at.booked >= split.booked)
+}
+
+// Returns the meetings in order, with the given splits among them. One may be listed more than
+// once.
+pub fn meetings(booked: [RatedLeg], flown: [RatedLeg], splits: [Meeting]) -> List<Meeting> {
+  // A guess from the whole of both journeys has more to go on, so it stands unless it misses a
+  // split.
+  guessed = guess(booked, flown)
+  if splits.all(split => has_split(guessed, split)) { return guessed }
+
+  fill_in(booked, flown, splits, guess)
 }
