@@ -897,3 +897,81 @@ test "a diverted flight covers its own booking, and no other of its route" with 
     """
   expect_report(partner_charts, all_trips, stdout)
 }
+
+test "a tour's skipped or canceled leg isn't merged with the way home" with scenarios {
+  all_trips = [
+    named(
+      "Tour",
+      "2 ZA1 JFK-YYZ / airline, 12 ZA2 YYZ-LAX / passenger, 14 ZA3 LAX-JFK / airline",
+      "3 ZA11 JFK-YYZ, 14 ZA12 LAX-BOS, 14 ZA13 BOS-JFK",
+    ),
+    as_booked("My own ticket", "12 ZB9 YYZ-LAX"),
+    named(
+      "Singapore",
+      "2 ZA1 BOS-ATL / airline, 9 ZA2 ATL-SIN / passenger, 11 ZA3 SIN-BOS / airline",
+      "3 ZA11 BOS-ATL, 11 ZA12 SIN-SEA, 11 ZA13 SEA-BOS",
+    ).of("M2"),
+    named(
+      "By train to Paris",
+      "2 ZA1 BOS-LHR / airline, 9 ZA2 LHR-CDG / airline, 11 ZA3 CDG-BOS / airline",
+      "3 ZA11 BOS-LHR, 11 ZA12 ORY-JFK, 11 ZA13 JFK-BOS",
+    ).of("M3"),
+  ]
+
+  stdout = """
+    Tour (member M1, basic)
+                Date        Flight  Route    Cabin    Distance   Base  +Cabin  +Status  Miles
+      rescheduled, by the airline:
+        booked  2026-03-02  ZA 1    JFK-YYZ  economy       366    500       0        0    500
+        flown   2026-03-03  ZA 11   JFK-YYZ  economy       366    500       0        0    500
+      canceled, by the passenger:
+        booked  2026-03-12  ZA 2    YYZ-LAX  economy     2,171  2,171       0        0  2,171
+      rerouted, by the airline:
+        booked  2026-03-14  ZA 3    LAX-JFK  economy     2,469  2,469       0        0  2,469
+        flown   2026-03-14  ZA 12   LAX-BOS  economy     2,605  2,605       0        0  2,605
+        flown   2026-03-14  ZA 13   BOS-JFK  economy       187    500       0        0    500
+      Old award 3,605, new award 3,605
+
+    My own ticket (member M1, basic)
+               Date        Flight  Route    Cabin    Distance   Base  +Cabin  +Status  Miles
+      as booked:
+        flown  2026-03-12  ZB 9    YYZ-LAX  economy     2,171  1,086       0        0  1,086
+      Old award 1,086, new award 1,086
+
+    Singapore (member M2, basic)
+                Date        Flight  Route    Cabin    Distance   Base  +Cabin  +Status  Miles
+      rescheduled, by the airline:
+        booked  2026-03-02  ZA 1    BOS-ATL  economy       945    945       0        0    945
+        flown   2026-03-03  ZA 11   BOS-ATL  economy       945    945       0        0    945
+      canceled, by the passenger:
+        booked  2026-03-09  ZA 2    ATL-SIN  economy     9,958  9,958       0        0  9,958
+      rerouted, by the airline:
+        booked  2026-03-11  ZA 3    SIN-BOS  economy     9,400  9,400       0        0  9,400
+        flown   2026-03-11  ZA 12   SIN-SEA  economy     8,065  8,065       0        0  8,065
+        flown   2026-03-11  ZA 13   SEA-BOS  economy     2,489  2,489       0        0  2,489
+      Old award 11,499, new award 11,499
+
+    By train to Paris (member M3, basic)
+                Date        Flight  Route    Cabin    Distance   Base  +Cabin  +Status  Miles
+      rescheduled, by the airline:
+        booked  2026-03-02  ZA 1    BOS-LHR  economy     3,256  3,256       0        0  3,256
+        flown   2026-03-03  ZA 11   BOS-LHR  economy     3,256  3,256       0        0  3,256
+      canceled, by the airline:
+        booked  2026-03-09  ZA 2    LHR-CDG  economy       216    500       0        0    500
+        top-up                                                                            500
+      rerouted, by the airline:
+        booked  2026-03-11  ZA 3    CDG-BOS  economy     3,439  3,439       0        0  3,439
+        flown   2026-03-11  ZA 12   ORY-JFK  economy     3,624  3,624       0        0  3,624
+        flown   2026-03-11  ZA 13   JFK-BOS  economy       187    500       0        0    500
+      Old award 7,380, new award 7,880
+
+    Change       Old award  New award  Gain
+    as booked        1,086      1,086     0
+    rerouted        17,783     17,783     0
+    rescheduled      4,701      4,701     0
+    canceled             0        500   500
+    Total           23,570     24,070   500
+
+    """
+  expect_report(partner_charts, all_trips, stdout)
+}
