@@ -5,15 +5,19 @@ fn routes(legs: [RatedLeg]) -> Text {
   legs.map(rated => "{rated.leg.origin}-{rated.leg.destination}").join(" ")
 }
 
-// Writes each match as "booked legs > flown legs".
-fn aligned(booked_text: Str, flown_text: Str) -> List<Text> {
+fn matched(booked_text: Str, flown_text: Str) -> List<Match> {
   given = trip(booked_text, flown_text)
   booked = given.booked_legs().map(leg => {
     RatedBooking { rated: rate(leg, :basic, test_charts()), changed_by: :airline }
   })
 
   flown = given.flown.map(leg => rate(leg, :basic, test_charts()))
-  align(booked, flown).map(each => {
+  align(booked, flown)
+}
+
+// Writes each match as "booked legs > flown legs".
+fn aligned(booked: Str, flown: Str) -> List<Text> {
+  matched(booked, flown).map(each => {
     "{routes(each.booked.map(booking => booking.rated))} > {routes(each.flown)}"
   })
 }
@@ -91,4 +95,44 @@ test "a diverted shuttle starts its own replacement, whichever of the day's it i
   expect aligned(shuttles, "2 ZA3 BOS-ORD") == ["BOS-DCA > ", "DCA-BOS > ", "BOS-DCA > BOS-ORD"]
   expect aligned("2 ZA3 BOS-DCA", "2 ZA1 BOS-DCA, 2 ZA2 DCA-BOS, 2 ZA3 BOS-IAD")
     == [" > BOS-DCA DCA-BOS", "BOS-DCA > BOS-IAD"]
+}
+
+// These share cities, so a journey often has gaps, and the two often leave one city together.
+table Route | text: Str {
+  short     | "JFK-BOS"
+  hub       | "BOS-LAX"
+  nonstop   | "EWR-LAX"
+  home      | "LAX-JFK"
+  long      | "LAX-SYD"
+}
+
+// With the same number and origin, the flown leg is the booked flight, whether or not it's
+// diverted.
+data Day { booked: Route?, flown: Route?, is_same_number: Bool }
+
+test "after a gap, a flown leg starts a match with the booked leg that leaves its city that day" (
+  days: [Day; 6],
+) {
+  var booked = List<Text>(), flown = List<Text>()
+  for at, day in days {
+    if day.booked is some(route) { booked.push("{at + 1} ZA1 {route.text}") }
+    if day.flown is some(route) {
+      flown.push("{at + 1} {if day.is_same_number { "ZA1" } else { "ZA2" }} {route.text}")
+    }
+  }
+
+  matches = matched(booked.join(","), flown.join(","))
+  legs = matches.flat_map(each => each.flown)
+  for at in 1..legs.size {
+    if legs[at].origin_city == legs[at - 1].destination_city { continue }
+
+    for booking in matches.flat_map(each => each.booked) {
+      if booking.rated.leg.date == legs[at].leg.date
+          and booking.rated.origin_city == legs[at].origin_city {
+        expect matches.any(
+          each => each.booked.first() == booking and each.flown.first() == legs[at]
+        )
+      }
+    }
+  }
 }

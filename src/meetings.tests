@@ -184,3 +184,30 @@ test "a way to or from the wrong city isn't joined by a nonstop that was only bo
   expect_each_owed(stage(nonstop.legs(1, "ZA1", "BOS", "LAX"), [], party), home)
   expect_each_owed(stage([], nonstop.legs(1, "ZA2", "BOS", "SFO"), party), home)
 }
+
+test "a tour's leg that wasn't flown stands alone, if the way home leaves on its booked day" (
+  out: Way,
+  home: Way,
+  party: Party,
+  nights: Nights,
+  is_late_out: Bool,
+) {
+  (first, second) = each(("YYZ", "LAX"), ("ATL", "SIN"), ("LHR", "CDG"))
+  way_out = stage(
+    out.booked.legs(1, "ZA1", "BOS", first),
+    out.flown.legs(if is_late_out { 2 } else { 1 }, "ZA2", "BOS", first),
+    out.changed_by,
+  )
+
+  dropped = stage(["10 ZA5 {first}-{second}"], [], party)
+  way_home = stage(
+    home.booked.legs(10 + nights, "ZA3", second, "BOS"),
+    home.flown.legs(10 + nights, "ZA4", second, "BOS"),
+    home.changed_by,
+  )
+
+  expect gain(
+    "{way_out.booked},{dropped.booked},{way_home.booked}",
+    "{way_out.flown},{way_home.flown}",
+  ) == way_out.owed + dropped.owed + way_home.owed
+}
