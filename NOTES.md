@@ -1,5 +1,11 @@
 # Notes
 
+## Open questions
+**After a gap in the flown legs, which booked legs are "left" to split at?** The program takes them
+to be those after the last split, and after the booking of every flight that was flown earlier. So if
+a day has two departures from one city, and the first was flown before the gap, the second is used.
+The other reading is to try only the first, and then skip the split.
+
 ## Rules that must always hold
 1. A top-up is never more than the legs that the airline changed would have earned, and their
    replacement never earns less than those legs would have.
@@ -27,6 +33,8 @@
   pay for a downgrade on the way home.
 - Where the files don't say which flight replaced which, the lining up is a guess. README.md gives
   the known shapes where it goes wrong.
+- The guess is made from all the legs between two kept flights. Only if it breaks one of README.md's
+  two rules for splits is it made again, between the splits that they call for.
 - A booked leg is valued by the chart for its booked date, and a flown leg by the one for its flown
   date. So a forced delay into a worse chart is topped up.
 - A journey stops over where its next leg leaves more than two days after the last one left, or

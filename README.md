@@ -60,6 +60,10 @@ The two journeys are split into pieces, and each piece is one replacement:
 - A flown leg is always with the booked leg that has its date, carrier, number and origin. If it
   landed where it was booked to, the two stand alone. If it was diverted, they start a replacement,
   which later legs may join.
+- Where a flown leg leaves from another city than the one before it landed in, and a booked leg
+  leaves that city on that day, they're split just before those two legs. Such flown legs are taken
+  in order, each with the first such booked leg that's left. A split that would break the first rule
+  is skipped.
 - The rest is a guess. They're split wherever both reach or leave the same city. Close dates are
   preferred, unless the whole trip has moved and the distances fit better. If the member was sent to
   the wrong city, they're also split where they stop over.

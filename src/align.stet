@@ -1,7 +1,6 @@
 // Lines a trip's flown legs up with its booked ones.
 import ./earning { RatedLeg }
-import ./meetings { meetings }
-import ./splits { parts_a_flight, shared_flights }
+import ./splits { splits }
 import ./trips { Party }
 
 pub data RatedBooking { rated: RatedLeg, changed_by: Party? }
@@ -76,8 +75,14 @@ fn between_meetings(booked: [RatedBooking], flown: [RatedLeg]) -> List<Match> {
   [Match { booked: copy booked, flown: copy flown }]
 }
 
-// Matches a stretch of the trip in which no booked flight was flown to its destination.
-fn replacements(booked: [RatedBooking], flown: [RatedLeg]) -> List<Match> {
+// Matches a stretch of the trip in which no booked flight was flown to its destination. It lies
+// between two flights that were, unless it starts or ends the trip.
+fn replacements(
+  booked: [RatedBooking],
+  flown: [RatedLeg],
+  kept_before: RatedLeg?,
+  kept_after: RatedLeg?,
+) -> List<Match> {
   claim all_booked(result) == booked and all_flown(result) == flown
   claim if booked.is_empty() and flown.is_empty() { result.is_empty() }
   claim if booked.all(booking => booking.changed_by is not none) {
@@ -86,19 +91,15 @@ fn replacements(booked: [RatedBooking], flown: [RatedLeg]) -> List<Match> {
 
   claim covers_own_bookings(result, booked, flown)
 
-  if booked.is_empty() or flown.is_empty() { return between_meetings(booked, flown) }
+  if flown.is_empty() { return between_meetings(booked, flown) }
 
-  planned = booked.map(booking => booking.rated)
-  shared = shared_flights(planned, flown)
   var matches = List<Match>(), booked_done = 0, flown_done = 0
-  for next in meetings(planned, flown, shared) {
+  for next in splits(booked.map(booking => booking.rated), flown, kept_before, kept_after) {
     invariant all_booked(matches) == booked[..booked_done]
     invariant all_flown(matches) == flown[..flown_done]
     invariant if booked.all(booking => booking.changed_by is not none) {
       matches.all(each => is_kept_or_changed(each))
     }
-
-    if parts_a_flight(next, shared) { continue }
 
     matches.append(
       between_meetings(booked[booked_done..next.booked], flown[flown_done..next.flown])
@@ -146,11 +147,19 @@ pub fn align(booked: [RatedBooking], flown: [RatedLeg]) -> List<Match> {
     skipped =
       flown[flown_done..].find_where(leg => is_same_flight(leg, booking.rated)) else continue
     flown_at = flown_done + skipped
-    matches.append(replacements(booked[booked_done..booked_at], flown[flown_done..flown_at]))
+    matches.append(
+      replacements(
+        booked[booked_done..booked_at],
+        flown[flown_done..flown_at],
+        flown[..flown_done].last(),
+        flown[flown_at],
+      )
+    )
     matches.push(Match { booked: [booking], flown: [flown[flown_at]] })
     booked_done = booked_at + 1
     flown_done = flown_at + 1
   }
 
-  matches + replacements(booked[booked_done..], flown[flown_done..])
+  matches
+    + replacements(booked[booked_done..], flown[flown_done..], flown[..flown_done].last(), none)
 }

@@ -136,3 +136,47 @@ test "after a gap, a flown leg starts a match with the booked leg that leaves it
     }
   }
 }
+
+test "a diverted flight starts its replacement, though a later booking fits it better" {
+  expect aligned(
+    "2 ZA1 DCA-BOS, 3 ZA2 BOS-IAD, 3 ZA3 EWR-BOS, 3 ZA4 JFK-IAD, 3 ZA5 IAD-EWR",
+    "2 ZA20 JFK-ORD, 2 ZA1 DCA-EWR, 3 ZA3 EWR-ORD",
+  ) == [" > JFK-ORD", "DCA-BOS > DCA-EWR", "BOS-IAD > ", "EWR-BOS JFK-IAD IAD-EWR > EWR-ORD"]
+}
+
+test "a gap can come just after a kept flight, or just before one" {
+  expect aligned(
+    "1 ZA1 JFK-YYZ, 8 ZA2 YYZ-ORD, 8 ZA3 ORD-LAX, 8 ZA4 LAX-JFK",
+    "1 ZA1 JFK-YYZ, 8 ZB1 LAX-ORD, 8 ZB2 ORD-LAX, 8 ZB3 LAX-JFK",
+  )[..3] == ["JFK-YYZ > JFK-YYZ", "YYZ-ORD > ", "ORD-LAX > "]
+  expect aligned(
+    "1 ZA1 JFK-ORD, 2 ZA2 BOS-DCA, 2 ZA3 DCA-BOS, 2 ZA4 BOS-DCA",
+    "1 ZB1 JFK-DEN, 2 ZA4 BOS-DCA",
+  ) == ["JFK-ORD > JFK-DEN", "BOS-DCA > ", "DCA-BOS > ", "BOS-DCA > BOS-DCA"]
+}
+
+test "each gap takes the first booked leg that's left" {
+  expect aligned(
+    "1 ZA1 JFK-ORD, 2 ZA2 BOS-DCA, 2 ZA3 DCA-BOS, 2 ZA4 BOS-MIA",
+    "1 ZB1 JFK-DEN, 2 ZB2 BOS-MIA, 2 ZB3 BOS-ATL",
+  ) == ["JFK-ORD > JFK-DEN", "BOS-DCA DCA-BOS > BOS-MIA", "BOS-MIA > BOS-ATL"]
+}
+
+test "a gap doesn't part a diverted flight from its booking" {
+  expect aligned("2 ZA1 BOS-LAX", "2 ZA1 BOS-JFK, 2 ZA7 BOS-LAX") == ["BOS-LAX > BOS-JFK BOS-LAX"]
+  expect aligned("2 ZA1 BOS-LAX, 2 ZA2 LAX-SFO", "1 ZB1 JFK-ORD, 2 ZB2 LAX-BOS, 2 ZA1 BOS-SFO")
+    == [" > JFK-ORD LAX-BOS", "BOS-LAX LAX-SFO > BOS-SFO"]
+}
+
+test "a guess that keeps both rules isn't made again from less" {
+  expect aligned(
+    "2 ZA1 MIA-YYZ, 4 ZA4 YYZ-DEN, 4 ZA7 DEN-SFO, 5 ZA8 SFO-LAX, 5 ZA9 LAX-MIA",
+    "2 ZB2 MIA-SFO, 2 ZB3 SFO-YYZ, 5 ZA5 YYZ-ORD, 5 ZA6 ORD-DEN, 5 ZA8 SFO-JFK",
+  )
+    == [
+      "MIA-YYZ > MIA-SFO SFO-YYZ",
+      "YYZ-DEN > YYZ-ORD ORD-DEN",
+      "DEN-SFO > ",
+      "SFO-LAX LAX-MIA > SFO-JFK",
+    ]
+}

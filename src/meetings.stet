@@ -1,4 +1,4 @@
-// Finds where a booked and a flown journey meet, between the flights that were kept.
+// Guesses where a booked and a flown journey meet, between the flights that were kept.
 //
 // Each journey is read as a row of events: it leaves a city, reaches one, leaves one, and so on.
 // The two rows are lined up as a diff lines up two files, and they meet wherever two events pair
@@ -172,7 +172,7 @@ fn stop_meetings(booked_legs: [RatedLeg], flown_legs: [RatedLeg]) -> List<Meetin
 }
 
 // Adds the meetings that `find` gives between each of the known ones and the next.
-fn fill_in(
+pub fn fill_in(
   booked: [RatedLeg],
   flown: [RatedLeg],
   known: [Meeting],
@@ -192,26 +192,10 @@ fn fill_in(
   found
 }
 
-fn guess(booked: [RatedLeg], flown: [RatedLeg]) -> List<Meeting> {
+// Returns the meetings in order. One may be listed more than once.
+pub fn meetings(booked: [RatedLeg], flown: [RatedLeg]) -> List<Meeting> {
   if booked.is_empty() or flown.is_empty() { return [] }
 
   paired = best_pairs(events(booked), events(flown)).map(pair => pair.meeting())
   fill_in(booked, flown, paired, stop_meetings)
-}
-
-// Booked legs that nothing replaced stand alone, so the journeys are also split between those.
-fn has_split(found: [Meeting], split: Meeting) -> Bool {
-  (split.flown == 0 or found.any(at => at.flown == split.flown and at.booked <= split.booked))
-    and found.any(at => at.flown == split.flown and at.booked >= split.booked)
-}
-
-// Returns the meetings in order, with the given splits among them. One may be listed more than
-// once.
-pub fn meetings(booked: [RatedLeg], flown: [RatedLeg], splits: [Meeting]) -> List<Meeting> {
-  // A guess from the whole of both journeys has more to go on, so it stands unless it misses a
-  // split.
-  guessed = guess(booked, flown)
-  if splits.all(split => has_split(guessed, split)) { return guessed }
-
-  fill_in(booked, flown, splits, guess)
 }
