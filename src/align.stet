@@ -62,6 +62,24 @@ pub spec fn covers_own_bookings(
   }
 }
 
+// No flight is parted from its booking at this point, and the matches cover those before it.
+spec fn covers_up_to(
+  matches: [Match],
+  booked: [RatedBooking],
+  flown: [RatedLeg],
+  booked_done: Int,
+  flown_done: Int,
+) -> Bool {
+  every i in 0..booked.size {
+    every j in 0..flown.size {
+      if booked[i].rated.leg.flight() == flown[j].leg.flight() {
+        (i < booked_done) == (j < flown_done)
+          and (i >= booked_done or matches.any(each => each.has_both(booked[i], flown[j])))
+      }
+    }
+  }
+}
+
 // Matches the legs between two meetings. Booked legs that nothing replaced stand alone, so that one
 // which the passenger skipped gets no guarantee from one which the airline canceled.
 fn between_meetings(booked: [RatedBooking], flown: [RatedLeg]) -> List<Match> {
@@ -100,6 +118,8 @@ fn replacements(
     invariant if booked.all(booking => booking.changed_by is not none) {
       matches.all(each => is_kept_or_changed(each))
     }
+
+    invariant covers_up_to(matches, booked, flown, booked_done, flown_done)
 
     matches.append(
       between_meetings(booked[booked_done..next.booked], flown[flown_done..next.flown])
@@ -143,6 +163,9 @@ pub fn align(booked: [RatedBooking], flown: [RatedLeg]) -> List<Match> {
     }
 
     invariant if is_in_step(booked, flown) { matches.all(each => is_kept_or_changed(each)) }
+    invariant if is_in_step(booked, flown) {
+      covers_up_to(matches, booked, flown, booked_done, flown_done)
+    }
 
     skipped =
       flown[flown_done..].find_where(leg => is_same_flight(leg, booking.rated)) else continue
