@@ -68,6 +68,15 @@ check(
     ["--through", through],
 )
 
+# One trip has all the lines, and a leg a day from the last line's on. Only that line is kept.
+flights = [line_count - 1 + 50_000 * day for day in range(trip_count)]
+check(
+    (line("Long", n, NONSTOP) for n in range(line_count)),
+    [trip("Long", flights)],
+    [line("Long", n, NONSTOP) for n in flights[1:]]
+    + [line("Long", n, -NONSTOP) for n in range(line_count - 1)],
+)
+
 # One trip has all the lines, and they're all taken back.
 check(
     (line("Long", n, NONSTOP) for n in range(line_count)),
