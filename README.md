@@ -180,6 +180,13 @@ member in economy, by the sample charts):
   airline changed both ways, and 2,605 if the passenger skipped the way home.
 - A weekly commute that's moved by a week. The flights that it shares with the booking cover
   themselves, so the first week is topped up as canceled, and the last also earns as added.
+- A tour with a leg that wasn't flown, if the way out was late and the way home left on another day
+  than booked. With JFK-YYZ flown a day late, YYZ-LAX skipped and LAX-JFK flown a day early through
+  Boston, the skipped leg is topped up with the way home, by 1,535 miles.
+- A hub that moves from the way home to the way out, if the way home is late. With LAX-DCA and
+  DCA-JFK-LAX booked, and LAX-JFK-DCA and DCA-LAX flown, the top-up is 337 miles for 663.
+- A side trip just after a late way out. With JFK-MIA-LAX booked, and JFK-LAX flown a day late, the
+  next day's LAX-SFO-LAX uses up the top-up of 961 miles.
 
 ## What's proved
 The proofs cover the calculation. They take the charts, the trips and the ledger as they were read,
@@ -192,15 +199,17 @@ read. Each bonus is a rounded percent of the base alone.
 **A trip** that passes the checks below:
 - It earns at least what its booked legs would have, apart from those that the passenger changed.
 - Each flown leg is credited exactly once, and each booked leg is covered exactly once.
+- A flown leg is in the same replacement as a booked leg with its date, carrier, number and origin,
+  wherever it landed.
 - A replacement earns at least what the legs that the airline changed in it would have.
 - A top-up is exactly what the rule above gives. So it earns no bonus, and it's never more than the
   legs that the airline changed would have earned.
 - Only a replacement that covers a leg which the airline changed is topped up. The rest earn just
   what was flown, and so does a trip that was flown as booked.
 
-Which flown legs replaced which booked ones is only tested. A wrong guess keeps all of these rules,
-but it can let a gain on the way out cancel a top-up on the way home, or pay for both a booked leg
-and the flight that replaced it (see Limits).
+Otherwise, which flown legs replaced which booked ones is only tested, and so is the split after a
+gap. A wrong guess keeps all of these rules, but it can let a gain on the way out cancel a top-up on
+the way home, or pay for both a booked leg and the flight that replaced it (see Limits).
 
 **The checks** of the charts and trips refuse exactly these, and no report is started until every
 trip has passed them:
@@ -210,6 +219,8 @@ trip has passed them:
 - A change that doesn't say who made it, and flights that were booked and flown in different orders.
 - A flight that would earn in two of a member's trips, whether it was flown, the airline took it
   away, or a top-up pays for it.
+- A trip with a leg that the airline changed and nothing replaced, and a flown leg that replaced
+  nothing, with the same date and airports.
 
 **A settlement,** whatever the ledger held before:
 - Each entry is due just what the rule above gives, and the shares of a top-up add up to it.
@@ -221,9 +232,12 @@ trip has passed them:
   again, through the same date, gives no lines.
 - Afterward, a flight with a balance above 0 in a settled trip has no such balance in any other trip
   of that member, waiting or not. A leg with no balance isn't remembered for later runs (see Limits).
+- No line takes back miles from an entry for one of its trip's listed legs, if that leg has no chart.
+- A trip with legs loses miles only if it had a balance above 0 within a day of one of them.
 - Its own checks refuse exactly these: two trips with one member and name, a flight that's paid in a
-  trip that's only in the ledger, and one that would stay paid in a waiting trip. No line is printed
-  until they and the checks above have passed.
+  trip that's only in the ledger, a name that seems reused, a paid leg with no chart, and a flight
+  that would stay paid in a waiting trip. No line is printed until they and the checks above have
+  passed.
 
 **Across trips, two legs are one flight** if they have the same date and origin, and either the same
 airline and number, or different airlines and the same destination. So a flight that's reported under
@@ -243,10 +257,11 @@ A trip is also refused if Python doesn't know one of its airports.
   compared with Python.
 - That other airlines' charts make no difference to the old award. For each trip, Python is given
   only the charts of the airlines that were flown.
-- Which booked legs a replacement covers. That's a best guess, which is compared with generated
-  tours and round trips whose replacements are known, including trips that were postponed or sent to
-  the wrong city. A wrong guess keeps the rules above, but it can change a top-up by thousands of
-  miles (see Limits).
+- Which other booked legs a replacement covers. The split after a gap is tried on generated journeys.
+  The rest is a best guess, which is compared with generated tours and round trips whose replacements
+  are known, including trips that were postponed or sent to the wrong city. A wrong guess keeps the
+  rules above, but it can change a top-up by thousands of miles (see Limits).
+- That settling again isn't refused for a reused name or a missing chart.
 - The report. On generated trips, the printed figures are read back: each leg's have to match
   Python's, the rows have to add up to the awards, and the totals to the trips and to the Total. Its
   wording and layout are compared with fixed examples.
