@@ -97,5 +97,6 @@ pub fn splits(
     return guessed
   }
 
+  // The filter keeps each flight with its booking, however the guess scores their pieces.
   fill_in(booked, flown, required, meetings).filter(split => not parts_a_flight(split, shared))
 }
