@@ -1,11 +1,5 @@
 # Notes
 
-## Open questions
-**After a gap in the flown legs, which booked legs are "left" to split at?** The program takes them
-to be those after the last split, and after the booking of every flight that was flown earlier. So if
-a day has two departures from one city, and the first was flown before the gap, the second is used.
-The other reading is to try only the first, and then skip the split.
-
 ## Rules that must always hold
 1. A top-up is never more than the legs that the airline changed would have earned, and their
    replacement never earns less than those legs would have.

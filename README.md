@@ -62,8 +62,9 @@ The two journeys are split into pieces, and each piece is one replacement:
   which later legs may join.
 - Where a flown leg leaves from another city than the one before it landed in, and a booked leg
   leaves that city on that day, they're split just before those two legs. Such flown legs are taken
-  in order, each with the first such booked leg that's left. A split that would break the first rule
-  is skipped.
+  in order, each with the first such booked leg that's left. The booked legs that are left are those
+  after the last split, and after the booking of every flight that was flown earlier. A split that
+  would break the first rule is skipped.
 - The rest is a guess. They're split wherever both reach or leave the same city. Close dates are
   preferred, unless the whole trip has moved and the distances fit better. If the member was sent to
   the wrong city, they're also split where they stop over.
