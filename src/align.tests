@@ -1,5 +1,5 @@
 import ./earning { rate }
-import ./helpers { test_charts, trip }
+import ./helpers { Route, test_charts, trip }
 
 fn routes(legs: [RatedLeg]) -> Text {
   legs.map(rated => "{rated.leg.origin}-{rated.leg.destination}").join(" ")
@@ -95,15 +95,6 @@ test "a diverted shuttle starts its own replacement, whichever of the day's it i
   expect aligned(shuttles, "2 ZA3 BOS-ORD") == ["BOS-DCA > ", "DCA-BOS > ", "BOS-DCA > BOS-ORD"]
   expect aligned("2 ZA3 BOS-DCA", "2 ZA1 BOS-DCA, 2 ZA2 DCA-BOS, 2 ZA3 BOS-IAD")
     == [" > BOS-DCA DCA-BOS", "BOS-DCA > BOS-IAD"]
-}
-
-// These share cities, so a journey often has gaps, and the two often leave one city together.
-table Route | text: Str {
-  short     | "JFK-BOS"
-  hub       | "BOS-LAX"
-  nonstop   | "EWR-LAX"
-  home      | "LAX-JFK"
-  long      | "LAX-SYD"
 }
 
 // With the same number and origin, the flown leg is the booked flight, whether or not it's

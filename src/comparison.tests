@@ -1,7 +1,7 @@
 import ./charts { Status }
 import ./checks { check_trips }
 import ./earning { UnknownAirport }
-import ./helpers { chart, test_charts, trip }
+import ./helpers { Airline, chart, python_miles, test_charts, trip }
 import ./legs { Cabin }
 import ./trips { Party }
 
@@ -78,14 +78,9 @@ test "the cap is all the airline's legs in the replacement, and nothing if they'
 
 // The model builds a tour one stage at a time, so it knows which legs replaced which without lining
 // anything up. It takes all its miles from Python.
-table Line | code: Str {
-  own      | "ZA"
-  partner  | "ZB"
-  stranger | "ZX"
-}
-
+//
 // If a path has a hub, it's one that no other path of its stage has, but other stages use it too.
-data Way { line: Line, has_hub: Bool, cabin: Cabin }
+data Way { airline: Airline, has_hub: Bool, cabin: Cabin }
 
 type Change =
   | kept
@@ -108,11 +103,7 @@ fn Way.legs(self, stage: Int, is_replacement: Bool, is_late: Bool = false) -> Li
     ["{tour[stage]}-{tour[stage + 1]}"]
   }
 
-  routes.map(route => "{date} {@line.code}{side} {route} {@cabin.name}")
-}
-
-fn python_miles(legs: [Text], status: Status) -> Int {
-  Legacy.award(trip("", legs.join(",")).flown, status, test_charts())
+  routes.map(route => "{date} {@airline.code}{side} {route} {@cabin.name}")
 }
 
 test "a tour earns what its stages earn, one by one" (stages: [Stage; 4], status: Status) {
@@ -128,13 +119,13 @@ test "a tour earns what its stages earn, one by one" (stages: [Stage; 4], status
 
     booked.append(planned.map(leg => if party is some(by) { "{leg} / {by.name}" } else { leg }))
     flown.append(actual)
-    guaranteed = if party == :airline { python_miles(planned, status) } else { 0 }
-    expected += max(python_miles(actual, status), guaranteed)
+    guaranteed = if party == :airline { python_miles(planned, status, test_charts()) } else { 0 }
+    expected += max(python_miles(actual, status, test_charts()), guaranteed)
   }
 
   check_trips([trip(booked.join(","), flown.join(","), status)])
   expect awards(booked.join(","), flown.join(","), status)
-    == (python_miles(flown, status), expected)
+    == (python_miles(flown, status, test_charts()), expected)
 }
 
 test "other airlines' charts add nothing to the work for each trip" {

@@ -1,9 +1,10 @@
-// Short ways to write legs, trips, postings and charts in tests.
+// Short ways to write legs, trips, postings and charts, and what else several tests share.
 import big { Integer }
 import format { Flat }
 import time
 import ./charts { CabinRates, Chart, Percent, Status, StatusRates }
 import ./ledger { Ledger }
+import ./legacy { Legacy }
 import ./legs { Cabin, Leg }
 import ./postings { Entry, Kind, Posting }
 import ./trips { Booking, Party, Trip, TripId }
@@ -45,6 +46,18 @@ pub fn trip(booked: Str, flown: Str, status: Status = :basic) -> Trip {
   }
 }
 
+pub fn named(name: Str, booked: Str, flown: Str, member: Str = "M1") -> Trip {
+  Trip { ..trip(booked, flown), name, member }
+}
+
+pub fn as_booked(name: Str, legs: Str, member: Str = "M1") -> Trip {
+  named(name, legs, legs, member)
+}
+
+// The airline changed the way out, and the way home is a day later. So the replacement can be
+// listed after the way home, without its date being refused.
+pub const overnight = "2 ZA1 JFK-LAX / airline, 3 ZA2 LAX-JFK"
+
 // Reads one of M1's postings, such as "Test / top_up / 3 ZA12 JFK-LAX / 500".
 pub fn posting(text: Str) -> Posting {
   parts = text.split('/').map(part => part.trim())
@@ -73,6 +86,36 @@ pub fn chart(carrier: Str, since: Int, economy: Percent) -> Chart {
 }
 
 // ZA halves its economy rate on day 20. ZB is a partner, and any other carrier earns nothing.
+// ZB pays 25%, and not the samples' 50%, so that a leg's miles show which of the three charts it
+// got.
 pub fn test_charts() -> List<Chart> {
   [chart("ZA", 20, 50), chart("ZA", 1, 100), chart("ZB", 1, 25)]
+}
+
+// These are the charts that README.md's figures go by. In economy, ZA pays 100% until July, ZB pays
+// 50%, and ZX has no chart.
+pub const sample_charts: Str = embed "../samples/charts.json"
+
+// What the older module awards for these legs.
+pub fn python_miles(legs: [Text], status: Status, charts: [Chart]) -> Int {
+  Legacy.award(legs.map(text => leg(text)), status, charts)
+}
+
+// Generated trips draw their airlines and routes from these two tables.
+pub table Airline | code: Str {
+  own             | "ZA"
+  partner         | "ZB"
+  stranger        | "ZX"
+}
+
+// The routes share airports and cities, so journeys have gaps and diversions, and line up in
+// tangled ways.
+pub table Route | text: Str {
+  short         | "JFK-BOS"
+  hub           | "BOS-LAX"
+  nonstop       | "JFK-LAX"
+  from_newark   | "EWR-LAX"
+  home          | "LAX-JFK"
+  to_newark     | "LAX-EWR"
+  long          | "LAX-SYD"
 }

@@ -1,7 +1,7 @@
 // These tests run the real main, with the real Python, on a simulated machine.
 import server/scenarios { CommandResult, run_command }
 import ./charts { Percent }
-import ./helpers { chart, trip }
+import ./helpers { Airline, as_booked, chart, named, overnight, sample_charts, trip }
 import ./legacy { Legacy }
 
 const one_chart = `
@@ -139,30 +139,19 @@ test "a disagreement with Python exits with 4" with scenarios {
   })
 }
 
-const partner_charts = `
-  [{"carrier": "ZA", "since": "2026-01-01", "minimum": 500,
-    "cabins": {"economy": 100, "premium": 110, "business": 150, "first": 200},
-    "statuses": {"silver": 25, "gold": 50, "platinum": 100}},
-   {"carrier": "ZB", "since": "2026-01-01", "minimum": 250,
-    "cabins": {"economy": 50, "premium": 100, "business": 125, "first": 150}}]
-  `
-
-fn named(name: Str, booked: Str, flown: Str) -> Trip { Trip { ..trip(booked, flown), name } }
-fn as_booked(name: Str, legs: Str) -> Trip { named(name, legs, legs) }
-
 test "a codeshare that each partner files as its own trip is refused" with scenarios {
   message =
     "trips: Partner: 2026-03-01 ZB 7 JFK-LAX also earns miles in another of this member's trips"
   flown = [as_booked("Ours", "1 ZA1 JFK-LAX"), as_booked("Partner", "1 ZB7 JFK-LAX")]
   canceled = [named("Ours", "1 ZA1 JFK-LAX / airline", ""), named("Partner", "", "1 ZB7 JFK-LAX")]
-  expect_refusal(partner_charts, json.encode(each(flown, canceled)), message)
+  expect_refusal(sample_charts, json.encode(each(flown, canceled)), message)
 }
 
 test "another number, member or day, or a leg that was given up, isn't a codeshare" with scenarios {
   all_trips = [
     as_booked("Morning", "1 ZA1 LGA-BOS, 1 ZA2 BOS-LGA"),
     as_booked("Evening", "1 ZA3 LGA-BOS"),
-    Trip { ..as_booked("Colleague", "1 ZB7 LGA-BOS"), member: "M2" },
+    as_booked("Colleague", "1 ZB7 LGA-BOS", member: "M2"),
     as_booked("Next day", "2 ZB7 LGA-BOS"),
     named("Given up", "1 ZB9 LGA-BOS / passenger", ""),
   ]
@@ -206,7 +195,7 @@ test "another number, member or day, or a leg that was given up, isn't a codesha
     Total          2,000      2,000     0
 
     """
-  expect_report(partner_charts, all_trips, stdout)
+  expect_report(sample_charts, all_trips, stdout)
 }
 
 test "a leg that the passenger gave up isn't paid in full" with scenarios {
@@ -226,7 +215,7 @@ test "a leg that the passenger gave up isn't paid in full" with scenarios {
     Total           864      1,364   500
 
     """
-  expect_report(partner_charts, [named("Gave up Sydney", booked, "1 ZA5 BOS-ORD")], stdout)
+  expect_report(sample_charts, [named("Gave up Sydney", booked, "1 ZA5 BOS-ORD")], stdout)
 }
 
 test "a top-up is the shortfall, up to the airline's legs with their bonuses" with scenarios {
@@ -261,7 +250,7 @@ test "a top-up is the shortfall, up to the airline's legs with their bonuses" wi
     Total         7,408     10,487  3,079
 
     """
-  expect_report(partner_charts, all_trips, stdout)
+  expect_report(sample_charts, all_trips, stdout)
 }
 
 test "a shuttle can be flown again after a return to another airport of its city" with scenarios {
@@ -282,19 +271,19 @@ test "a shuttle can be flown again after a return to another airport of its city
     Total          1,500      1,500     0
 
     """
-  expect_report(partner_charts, [shuttle], stdout)
+  expect_report(sample_charts, [shuttle], stdout)
 }
 
 test "a shuttle can't be flown again without a return to its city" with scenarios {
   never_home = as_booked("Never home", "1 ZA1 LGA-BOS, 1 ZA2 BOS-DCA, 1 ZA3 LGA-BOS")
   message =
     "trips: Never home: 2026-03-01 ZA 3 LGA-BOS repeats an earlier leg under another flight number"
-  expect_refusal(partner_charts, json.encode([never_home]), message)
+  expect_refusal(sample_charts, json.encode([never_home]), message)
 }
 
 test "a shuttle from an unknown airport is refused for that airport" with scenarios {
   lost = as_booked("Lost", "1 ZA1 QQQ-BOS, 1 ZA2 BOS-QQQ, 1 ZA3 QQQ-BOS")
-  expect_refusal(partner_charts, json.encode([lost]), "Lost: QQQ isn't a known airport")
+  expect_refusal(sample_charts, json.encode([lost]), "Lost: QQQ isn't a known airport")
 }
 
 test "a booked leg has its own date's chart, whatever was flown" with scenarios {
@@ -303,7 +292,7 @@ test "a booked leg has its own date's chart, whatever was flown" with scenarios 
   booked = "123 ZA1 JFK-LAX / airline"
   all_trips = [
     named("A day early", booked, "122 ZA1 JFK-LAX"),
-    Trip { ..named("Never left", booked, ""), member: "M2" },
+    named("Never left", booked, "", member: "M2"),
   ]
 
   stdout = """
@@ -332,22 +321,18 @@ test "a booked leg has its own date's chart, whatever was flown" with scenarios 
 }
 
 // There are few carriers and days, so that each chart is likely to matter to some leg.
-table Line | code: Str {
-  own      | "ZA"
-  partner  | "ZB"
-}
-
+type Charted = Airline where it is not :stranger
 type Day = Int where 1 <= it <= 5
-data Slot { line: Line, day: Day }
+data Slot { airline: Charted, day: Day }
 data Rebooking { booked: Slot, flown: Slot? }
 
-fn Slot.leg(self, number: Int) -> Text { "{@day} {@line.code}{number} JFK-LAX" }
+fn Slot.leg(self, number: Int) -> Text { "{@day} {@airline.code}{number} JFK-LAX" }
 
 test "every chart in the file reaches every trip" (
   rates: Map<Slot, Percent>,
   rebookings: [Rebooking; 4],
 ) with scenarios {
-  all_charts = rates.map((start, economy) => chart(start.line.code, start.day, economy))
+  all_charts = rates.map((start, economy) => chart(start.airline.code, start.day, economy))
   var all_trips = List<Trip>(), expected = List<Text>()
   for at, rebooking in rebookings {
     flown = rebooking.flown.map(slot => slot.leg(2)) else ""
@@ -375,7 +360,7 @@ fn expect_settling(
   trips_json = json.encode(all_trips)
   files = [
     ("ledger.csv", ledger_csv.bytes),
-    ("charts", partner_charts.bytes),
+    ("charts", sample_charts.bytes),
     ("trips", trips_json.bytes),
   ]
 
@@ -401,15 +386,13 @@ fn storm() -> Trip {
   Trip { ..trip(booked, "2 ZA21 JFK-LAX, 9 ZA22 LAX-JFK", :silver), name: "Storm, Miami" }
 }
 
-fn Trip.of(self, member: Str) -> Trip { Trip { ..self, member } }
-
 test "an empty ledger is due all of each award" with scenarios {
   long_way = "1 ZA1 BOS-JFK / airline, 1 ZA2 JFK-LHR business / airline"
   capped = "1 ZA1 BOS-JFK / passenger, 1 ZA2 JFK-LAX / airline"
   all_trips = [
     storm(),
-    named(`The "long" way`, long_way, "1 ZB3 BOS-LHR").of("M2"),
-    named("Capped", capped, "1 ZX3 BOS-LAX").of("M3"),
+    named(`The "long" way`, long_way, "1 ZB3 BOS-LHR", member: "M2"),
+    named("Capped", capped, "1 ZX3 BOS-LAX", member: "M3"),
   ]
 
   stdout = """
@@ -461,8 +444,8 @@ test "a late report, a diversion and a double posting are corrected" with scenar
     """
   all_trips = [
     named("West", "2 ZA1 JFK-LAX / airline", "2 ZB7 JFK-LAX"),
-    named("West", "4 ZA1 JFK-LAX / airline", "4 ZA1 JFK-DEN").of("M2"),
-    as_booked("West", "1 ZA1 JFK-LAX").of("M3"),
+    named("West", "4 ZA1 JFK-LAX / airline", "4 ZA1 JFK-DEN", member: "M2"),
+    as_booked("West", "1 ZA1 JFK-LAX", member: "M3"),
   ]
 
   stdout = """
@@ -510,7 +493,7 @@ test "a flight moves to another trip when both are listed" with scenarios {
 test "two trips with one member and name are refused, but only when settling" with scenarios {
   commutes = [as_booked("Commute", "2 ZA1 JFK-LAX"), as_booked("Commute", "9 ZA1 JFK-LAX")]
   expect_unsettled("", commutes, "trips: Commute: member M1 has two trips with this name")
-  with_files(partner_charts, json.encode(commutes), () => {
+  with_files(sample_charts, json.encode(commutes), () => {
     expect run_command("charts trips").exit_code == 0
   })
 }
@@ -546,7 +529,7 @@ test "a missing ledger exits with 2, and doesn't count as empty" with scenarios 
 // This is day 31, so day 32 is the first of April.
 const march = "2026-03-31"
 
-fn last_day() -> Trip { as_booked("Last day", "31 ZA100 BOS-JFK").of("M2") }
+fn last_day() -> Trip { as_booked("Last day", "31 ZA100 BOS-JFK", member: "M2") }
 
 test "a recent trip waits, and gets no top-up that would be taken back" with scenarios {
   booked = "32 ZA1 JFK-LAX / airline"
@@ -571,8 +554,8 @@ test "a recent trip waits, and gets no top-up that would be taken back" with sce
 test "if every trip waits, nothing is printed" with scenarios {
   all_trips = [
     named("Skipped the return", "28 ZA1 JFK-LAX, 33 ZA2 LAX-JFK / passenger", "28 ZA1 JFK-LAX"),
-    named("Stranded overnight", "31 ZA560 ORD-SEA / airline", "32 ZA560 ORD-SEA").of("M2"),
-    as_booked("Date line", "32 ZA8 HND-HNL, 31 ZA9 HNL-LAX").of("M3"),
+    named("Stranded overnight", "31 ZA560 ORD-SEA / airline", "32 ZA560 ORD-SEA", member: "M2"),
+    as_booked("Date line", "32 ZA8 HND-HNL, 31 ZA9 HNL-LAX", member: "M3"),
   ]
 
   expect_settlement("", all_trips, "", through: march)
@@ -587,8 +570,8 @@ test "a waiting trip keeps its miles, and a trip with no legs doesn't wait" with
     """
   all_trips = [
     named("West", "32 ZA1 JFK-LAX / airline", "32 ZB7 JFK-LAX"),
-    named("East", "20 ZA2 LAX-JFK / airline", "20 ZB8 LAX-JFK").of("M2"),
-    named("Entered by mistake", "", "").of("M3"),
+    named("East", "20 ZA2 LAX-JFK / airline", "20 ZB8 LAX-JFK", member: "M2"),
+    named("Entered by mistake", "", "", member: "M3"),
   ]
 
   stdout = """
@@ -614,7 +597,7 @@ test "the refusals cover waiting trips too" with scenarios {
   repeated = "trips: West: member M1 has two trips with this name"
   expect_unsettled("", [as_booked("West", "2 ZA1 JFK-LAX"), west], repeated, through: march)
 
-  both_ways = as_booked("Both ways", "31 ZA100 BOS-JFK, 41 ZA101 JFK-BOS").of("M2")
+  both_ways = as_booked("Both ways", "31 ZA100 BOS-JFK, 41 ZA101 JFK-BOS", member: "M2")
   twice =
     "trips: Both ways: 2026-03-31 ZA 100 BOS-JFK also earns miles in another of this member's trips"
   expect_unsettled("", [last_day(), both_ways], twice, through: march)
@@ -732,10 +715,10 @@ test "a trip is corrected if it's near a paid date, or if it was emptied" with s
     """
   all_trips = [
     as_booked("A day out", "3 ZA1 JFK-LAX"),
-    named("Emptied", "", "").of("M2"),
-    as_booked("Emptied before", "63 ZA1 JFK-LAX").of("M3"),
-    named("Flown weeks late", "2 ZA1 JFK-LAX / airline", "46 ZA1 JFK-LAX").of("M4"),
-    as_booked("One leg too many", "2 ZA1 JFK-LAX").of("M5"),
+    named("Emptied", "", "", member: "M2"),
+    as_booked("Emptied before", "63 ZA1 JFK-LAX", member: "M3"),
+    named("Flown weeks late", "2 ZA1 JFK-LAX / airline", "46 ZA1 JFK-LAX", member: "M4"),
+    as_booked("One leg too many", "2 ZA1 JFK-LAX", member: "M5"),
   ]
 
   stdout = """
@@ -751,13 +734,11 @@ test "a trip is corrected if it's near a paid date, or if it was emptied" with s
   expect_settlement(had, all_trips, stdout)
 }
 
-const overnight = "2 ZA1 JFK-LAX / airline, 3 ZA2 LAX-JFK"
-
 test "a partner's flight that's listed last isn't paid on top of the full top-up" with scenarios {
   all_trips = [last_day(), named("Reported late", overnight, "3 ZA2 LAX-JFK, 2 ZB7 JFK-LAX")]
   message = "trips: Reported late: 2026-03-02 ZB 7 JFK-LAX seems out of order, "
     + "since its date and route would also be paid as canceled"
-  expect_refusal(partner_charts, json.encode(all_trips), message)
+  expect_refusal(sample_charts, json.encode(all_trips), message)
   expect_unsettled("", all_trips, message)
   expect_unsettled("", all_trips, message, through: "2026-03-01")
 }
@@ -767,8 +748,8 @@ test "a leg that's in order, on another day or the passenger's change isn't refu
   own_change = overnight.replace("airline", "passenger")
   all_trips = [
     named("In order", overnight, "2 ZB7 JFK-LAX, 3 ZA2 LAX-JFK"),
-    named("Back the next day", overnight, "3 ZA2 LAX-JFK, 3 ZB7 JFK-LAX").of("M2"),
-    named("My own change", own_change, "3 ZA2 LAX-JFK, 2 ZB7 JFK-LAX").of("M3"),
+    named("Back the next day", overnight, "3 ZA2 LAX-JFK, 3 ZB7 JFK-LAX", member: "M2"),
+    named("My own change", own_change, "3 ZA2 LAX-JFK, 2 ZB7 JFK-LAX", member: "M3"),
   ]
 
   stdout = """
@@ -811,13 +792,13 @@ test "a leg that's in order, on another day or the passenger's change isn't refu
     Total                        11,112     14,815  3,703
 
     """
-  expect_report(partner_charts, all_trips, stdout)
+  expect_report(sample_charts, all_trips, stdout)
 }
 
 test "a missing chart doesn't take back miles, even if the trip waits" with scenarios {
-  had = "M1,On a partner,flown,2026-03-02,ZC,7,JFK,LAX,1235\n"
-  all_trips = [last_day(), as_booked("On a partner", "2 ZC7 JFK-LAX")]
-  message = "trips: On a partner: 2026-03-02 ZC 7 JFK-LAX has miles in the ledger, but no chart"
+  had = "M1,On a partner,flown,2026-03-02,ZX,7,JFK,LAX,1235\n"
+  all_trips = [last_day(), as_booked("On a partner", "2 ZX7 JFK-LAX")]
+  message = "trips: On a partner: 2026-03-02 ZX 7 JFK-LAX has miles in the ledger, but no chart"
   expect_unsettled(had, all_trips, message)
   expect_unsettled(had, all_trips, message, through: "2026-03-01")
 }
@@ -831,8 +812,8 @@ test "a chart at 0% takes miles back, and other legs with no chart settle" with 
     """
   all_trips = [
     as_booked("On a partner", "2 ZB7 JFK-LAX"),
-    named("No partner", "2 ZA1 JFK-LAX / airline", "2 ZX9 JFK-LAX").of("M2"),
-    as_booked("Wrong airline", "2 ZA1 JFK-LAX").of("M3"),
+    named("No partner", "2 ZA1 JFK-LAX / airline", "2 ZX9 JFK-LAX", member: "M2"),
+    as_booked("Wrong airline", "2 ZA1 JFK-LAX", member: "M3"),
   ]
 
   stdout = """
@@ -854,8 +835,8 @@ test "a diverted flight covers its own booking, and no other of its route" with 
   west = "2 ZA1 BOS-LAX / airline"
   all_trips = [
     named("Evening shuttle", evening, "2 ZA3 BOS-IAD"),
-    named("Morning shuttle", morning, "2 ZA1 BOS-IAD").of("M2"),
-    named("On by another flight", west, "2 ZA1 BOS-DEN, 2 ZA7 DEN-LAX").of("M3"),
+    named("Morning shuttle", morning, "2 ZA1 BOS-IAD", member: "M2"),
+    named("On by another flight", west, "2 ZA1 BOS-DEN, 2 ZA7 DEN-LAX", member: "M3"),
   ]
 
   stdout = """
@@ -895,7 +876,7 @@ test "a diverted flight covers its own booking, and no other of its route" with 
     Total         3,611      3,611     0
 
     """
-  expect_report(partner_charts, all_trips, stdout)
+  expect_report(sample_charts, all_trips, stdout)
 }
 
 test "a tour's skipped or canceled leg isn't merged with the way home" with scenarios {
@@ -910,12 +891,14 @@ test "a tour's skipped or canceled leg isn't merged with the way home" with scen
       "Singapore",
       "2 ZA1 BOS-ATL / airline, 9 ZA2 ATL-SIN / passenger, 11 ZA3 SIN-BOS / airline",
       "3 ZA11 BOS-ATL, 11 ZA12 SIN-SEA, 11 ZA13 SEA-BOS",
-    ).of("M2"),
+      member: "M2",
+    ),
     named(
       "By train to Paris",
       "2 ZA1 BOS-LHR / airline, 9 ZA2 LHR-CDG / airline, 11 ZA3 CDG-BOS / airline",
       "3 ZA11 BOS-LHR, 11 ZA12 ORY-JFK, 11 ZA13 JFK-BOS",
-    ).of("M3"),
+      member: "M3",
+    ),
   ]
 
   stdout = """
@@ -973,5 +956,5 @@ test "a tour's skipped or canceled leg isn't merged with the way home" with scen
     Total           23,570     24,070   500
 
     """
-  expect_report(partner_charts, all_trips, stdout)
+  expect_report(sample_charts, all_trips, stdout)
 }

@@ -2,8 +2,7 @@
 import ./charts { Chart }
 import ./checks { check_trips }
 import ./comparison { compare }
-import ./helpers { chart, leg, trip }
-import ./legacy { Legacy }
+import ./helpers { chart, leg, python_miles, trip }
 import ./legs { Cabin }
 import ./trips { Party }
 
@@ -84,17 +83,14 @@ fn Ticket.legs(self, day: Int, flight: Str, from: Str, to: Str) -> List<Text> {
 
 data Stage { booked: Text, flown: Text, owed: Int }
 
-fn python_miles(legs: [Text]) -> Int {
-  Legacy.award(trip("", legs.join(",")).flown, :basic, [steady_chart()])
-}
-
 // Two paths through the same hub are two replacements.
 fn miles_lost(booked: [Text], flown: [Text]) -> Int {
   if booked.size == 2 and flown.size == 2 and leg(booked[1]).origin == leg(flown[1]).origin {
     return miles_lost(booked[..1], flown[..1]) + miles_lost(booked[1..], flown[1..])
   }
 
-  max(python_miles(booked) - python_miles(flown), 0)
+  charts = [steady_chart()]
+  max(python_miles(booked, :basic, charts) - python_miles(flown, :basic, charts), 0)
 }
 
 fn stage(booked: [Text], flown: [Text], changed_by: Party) -> Stage {

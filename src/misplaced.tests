@@ -1,11 +1,9 @@
 import ./comparison { compare }
-import ./helpers { leg, test_charts, trip }
+import ./helpers { leg, overnight, test_charts, trip }
 
 fn misplaced_in(booked: Str, flown: Str) -> Leg? {
   first_misplaced(compare(trip(booked, flown), test_charts()).award)
 }
-
-const overnight = "2 ZA1 JFK-LAX / airline, 3 ZA2 LAX-JFK"
 
 test "the added leg is named, on any airline, whether it's too late or too early" {
   added = each("2 ZB7 JFK-LAX", "2 ZA9 JFK-LAX first", "2 ZX7 JFK-LAX")

@@ -2,27 +2,12 @@
 import ./charts { CabinRates, Status }
 import ./checks { check_trips }
 import ./comparison { compare }
-import ./helpers { test_charts, trip }
+import ./helpers { Airline, Route, test_charts, trip }
 import ./legacy { Legacy }
 import ./legs { Cabin, Leg }
 import ./trips { Party, Trip }
 
-table Line | code: Str {
-  own      | "ZA"
-  partner  | "ZB"
-  stranger | "ZX"
-}
-
-// These share cities, so the journeys meet often, and in tangled ways.
-table Route | text: Str {
-  short     | "JFK-BOS"
-  hub       | "BOS-LAX"
-  nonstop   | "JFK-LAX"
-  home      | "LAX-EWR"
-  long      | "LAX-SYD"
-}
-
-data Seat { line: Line, route: Route, cabin: Cabin }
+data Seat { airline: Airline, route: Route, cabin: Cabin }
 
 // Steps that drop and add legs side by side make a replacement with several legs.
 type Step = kept(Seat) | replaced(Seat, Seat, Party) | dropped(Seat, Party) | added(Seat)
@@ -30,7 +15,7 @@ type Steps = List<Step> where it.size <= 8
 data Plan { status: Status, steps: Steps }
 type Plans = List<Plan> where it.size <= 3
 
-fn Seat.on(self, day: Int) -> Text { "{day} {@line.code}1 {@route.text} {@cabin.name}" }
+fn Seat.on(self, day: Int) -> Text { "{day} {@airline.code}1 {@route.text} {@cabin.name}" }
 
 // Each step has its own day, and the fourth is the first on ZA's worse chart.
 fn Plan.trip(self) -> Trip {
