@@ -99,10 +99,10 @@ test "a diverted shuttle starts its own replacement, whichever of the day's it i
 
 // With the same number and origin, the flown leg is the booked flight, whether or not it's
 // diverted.
-data Day { booked: Route?, flown: Route?, is_same_number: Bool }
+data DaysLegs { booked: Route?, flown: Route?, is_same_number: Bool }
 
 test "after a gap, a flown leg starts a match with the booked leg that leaves its city that day" (
-  days: [Day; 6],
+  days: [DaysLegs; 6],
 ) {
   var booked = List<Text>(), flown = List<Text>()
   for at, day in days {

@@ -79,21 +79,21 @@ test "the cap is all the airline's legs in the replacement, and nothing if they'
 // The model builds a tour one stage at a time, so it knows which legs replaced which without lining
 // anything up. It takes all its miles from Python.
 //
-// If a path has a hub, it's one that no other path of its stage has, but other stages use it too.
-data Way { airline: Airline, has_hub: Bool, cabin: Cabin }
+// If a fare has a hub, it's one that no other fare of its stage has, but other stages use it too.
+data Fare { airline: Airline, has_hub: Bool, cabin: Cabin }
 
-type Change =
+type Disruption =
   | kept
   | cabin_changed(Party, Cabin)
-  | rebooked(Party, Way, is_late: Bool)
+  | rebooked(Party, Fare, is_late: Bool)
   | dropped(Party)
 
-data Stage { way: Way, change: Change }
+data Stage { fare: Fare, disruption: Disruption }
 
 const tour = ["JFK", "LAX", "SYD", "LHR", "JFK"]
 const hubs = ["ORD", "DXB"]
 
-fn Way.legs(self, stage: Int, is_replacement: Bool, is_late: Bool = false) -> List<Text> {
+fn Fare.legs(self, stage: Int, is_replacement: Bool, is_late: Bool = false) -> List<Text> {
   side = if is_replacement { 1 } else { 0 }
   date = 7 * stage + 5 + if is_late { 1 } else { 0 }  // A late third stage gets ZA's worse chart.
   hub = hubs[(stage + side) % 2]
@@ -109,11 +109,11 @@ fn Way.legs(self, stage: Int, is_replacement: Bool, is_late: Bool = false) -> Li
 test "a tour earns what its stages earn, one by one" (stages: [Stage; 4], status: Status) {
   var booked = List<Text>(), flown = List<Text>(), expected = 0
   for at, stage in stages {
-    planned = stage.way.legs(at, false)
-    (actual, party): (List<Text>, Party?) = match stage.change {
+    planned = stage.fare.legs(at, false)
+    (actual, party): (List<Text>, Party?) = match stage.disruption {
       :kept => (planned, none)
-      :cabin_changed(by, cabin) => (Way { ..stage.way, cabin }.legs(at, false), by)
-      :rebooked(by, way, is_late) => (way.legs(at, true, is_late), by)
+      :cabin_changed(by, cabin) => (Fare { ..stage.fare, cabin }.legs(at, false), by)
+      :rebooked(by, fare, is_late) => (fare.legs(at, true, is_late), by)
       :dropped(by) => ([], by)
     }
 

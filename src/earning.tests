@@ -38,16 +38,16 @@ test "the largest rates fit" {
 
 data Terms { is_partner: Bool, minimum: u16, cabins: CabinRates, statuses: StatusRates }
 
-table Route | text: Str {
-  short     | "JFK-BOS"
-  medium    | "ORD-LAX"
-  long      | "AKL-MAD"
+table Haul | route: Str {
+  short    | "JFK-BOS"
+  medium   | "ORD-LAX"
+  long     | "AKL-MAD"
 }
 
 test "a leg earns what the older module gives it" (
   all_terms: [Terms; 4],
   is_reversed: Bool,
-  route: Route,
+  haul: Haul,
   cabin: Cabin,
   status: Status,
 ) {
@@ -60,7 +60,7 @@ test "a leg earns what the older module gives it" (
 
   if is_reversed { all_charts.reverse() }
   for date in 0..=8 {
-    flown = leg("{date} ZA1 {route.text} {cabin.name}")
+    flown = leg("{date} ZA1 {haul.route} {cabin.name}")
     expect rate(flown, status, all_charts).miles() == Legacy.award([flown], status, all_charts)
   }
 }

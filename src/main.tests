@@ -322,8 +322,8 @@ test "a booked leg has its own date's chart, whatever was flown" with scenarios 
 
 // There are few carriers and days, so that each chart is likely to matter to some leg.
 type Charted = Airline where it is not :stranger
-type Day = Int where 1 <= it <= 5
-data Slot { airline: Charted, day: Day }
+type EarlyDay = Int where 1 <= it <= 5
+data Slot { airline: Charted, day: EarlyDay }
 data Rebooking { booked: Slot, flown: Slot? }
 
 fn Slot.leg(self, number: Int) -> Text { "{@day} {@airline.code}{number} JFK-LAX" }

@@ -65,12 +65,14 @@ table Hub | code: Str {
   denver  | "DEN"
 }
 
-type Route = nonstop | via(Hub, is_overnight: Bool)
-data Ticket { route: Route, cabin: Cabin }
+type Stops = nonstop | via(Hub, is_overnight: Bool)
+data Ticket { stops: Stops, cabin: Cabin }
+
+// The way out, or the way home.
 data Way { booked: Ticket, flown: Ticket, changed_by: Party }
 
 fn Ticket.legs(self, day: Int, flight: Str, from: Str, to: Str) -> List<Text> {
-  legs: List<Text> = match @route {
+  legs: List<Text> = match @stops {
     :nonstop => ["{day} {flight} {from}-{to}"]
     :via(hub, is_overnight) => [
       "{day} {flight} {from}-{hub.code}",
@@ -81,7 +83,8 @@ fn Ticket.legs(self, day: Int, flight: Str, from: Str, to: Str) -> List<Text> {
   legs.map(text => "{text} {@cabin.name}")
 }
 
-data Stage { booked: Text, flown: Text, owed: Int }
+// Some booked legs, the flown ones that really replaced them, and the top-up that they're owed.
+data Replacement { booked: Text, flown: Text, owed: Int }
 
 // Two paths through the same hub are two replacements.
 fn miles_lost(booked: [Text], flown: [Text]) -> Int {
@@ -93,15 +96,15 @@ fn miles_lost(booked: [Text], flown: [Text]) -> Int {
   max(python_miles(booked, :basic, charts) - python_miles(flown, :basic, charts), 0)
 }
 
-fn stage(booked: [Text], flown: [Text], changed_by: Party) -> Stage {
-  Stage {
+fn replacement(booked: [Text], flown: [Text], changed_by: Party) -> Replacement {
+  Replacement {
     booked: booked.map(text => "{text} / {changed_by.name}").join(","),
     flown: flown.join(","),
     owed: if changed_by == :airline { miles_lost(booked, flown) } else { 0 },
   }
 }
 
-fn expect_each_owed(out: Stage, home: Stage) {
+fn expect_each_owed(out: Replacement, home: Replacement) {
   expect gain("{out.booked},{home.booked}", "{out.flown},{home.flown}") == out.owed + home.owed
 }
 
@@ -116,12 +119,12 @@ test "each way of a round trip is topped up by itself, however far the trip move
   for delay in [0, 1, nights - 1, nights, nights + 1, -nights, 100] {
     home_delay = if is_late_home { delay + 1 } else { delay }
     expect_each_owed(
-      stage(
+      replacement(
         out.booked.legs(1, "ZA1", "BOS", "LAX"),
         out.flown.legs(1 + delay, "ZA2", "BOS", "LAX"),
         out.changed_by,
       ),
-      stage(
+      replacement(
         home.booked.legs(1 + nights, "ZA3", "LAX", "BOS"),
         home.flown.legs(1 + nights + home_delay, "ZA4", "LAX", "BOS"),
         home.changed_by,
@@ -140,12 +143,12 @@ test "each way is topped up by itself when the member is sent to the wrong city"
 ) {
   for delay in [0, 1, Int(nights)] {
     expect_each_owed(
-      stage(
+      replacement(
         out.booked.legs(1, "ZA1", "BOS", "LAX"),
         out.flown.legs(1 + delay, "ZA2", "BOS", "SFO"),
         out.changed_by,
       ),
-      stage(
+      replacement(
         home.booked.legs(1 + nights, "ZA3", "LAX", "BOS"),
         home.flown.legs(1 + nights + delay, "ZA4", "SFO", "BOS"),
         home.changed_by,
@@ -160,25 +163,25 @@ test "a way to or from the wrong city isn't joined by a nonstop that was only bo
   party: Party,
   nights: LongStay,
 ) {
-  nonstop = Ticket { route: :nonstop, cabin }
+  nonstop = Ticket { stops: :nonstop, cabin }
   back = 1 + nights
-  out = stage(
+  out = replacement(
     way.booked.legs(1, "ZA1", "BOS", "LAX"),
     way.flown.legs(1, "ZA2", "BOS", "SFO"),
     way.changed_by,
   )
 
-  expect_each_owed(out, stage(nonstop.legs(back, "ZA3", "LAX", "BOS"), [], party))
-  expect_each_owed(out, stage([], nonstop.legs(back, "ZA4", "SFO", "BOS"), party))
+  expect_each_owed(out, replacement(nonstop.legs(back, "ZA3", "LAX", "BOS"), [], party))
+  expect_each_owed(out, replacement([], nonstop.legs(back, "ZA4", "SFO", "BOS"), party))
 
-  home = stage(
+  home = replacement(
     way.booked.legs(back, "ZA3", "LAX", "BOS"),
     way.flown.legs(back, "ZA4", "SFO", "BOS"),
     way.changed_by,
   )
 
-  expect_each_owed(stage(nonstop.legs(1, "ZA1", "BOS", "LAX"), [], party), home)
-  expect_each_owed(stage([], nonstop.legs(1, "ZA2", "BOS", "SFO"), party), home)
+  expect_each_owed(replacement(nonstop.legs(1, "ZA1", "BOS", "LAX"), [], party), home)
+  expect_each_owed(replacement([], nonstop.legs(1, "ZA2", "BOS", "SFO"), party), home)
 }
 
 test "a tour's leg that wasn't flown stands alone, if the way home leaves on its booked day" (
@@ -189,14 +192,14 @@ test "a tour's leg that wasn't flown stands alone, if the way home leaves on its
   is_late_out: Bool,
 ) {
   (first, second) = each(("YYZ", "LAX"), ("ATL", "SIN"), ("LHR", "CDG"))
-  way_out = stage(
+  way_out = replacement(
     out.booked.legs(1, "ZA1", "BOS", first),
     out.flown.legs(if is_late_out { 2 } else { 1 }, "ZA2", "BOS", first),
     out.changed_by,
   )
 
-  dropped = stage(["10 ZA5 {first}-{second}"], [], party)
-  way_home = stage(
+  dropped = replacement(["10 ZA5 {first}-{second}"], [], party)
+  way_home = replacement(
     home.booked.legs(10 + nights, "ZA3", second, "BOS"),
     home.flown.legs(10 + nights, "ZA4", second, "BOS"),
     home.changed_by,

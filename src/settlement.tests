@@ -59,17 +59,17 @@ table Owner | member: Str | title: Str {
   theirs    | "M2"        | "West"
 }
 
-table Plan   | booked: Str                     | flown: Str {
-  emptied    | ""                              | ""
-  kept       | "1 ZA1 JFK-LAX"                 | "1 ZA1 JFK-LAX"
-  canceled   | "1 ZA1 JFK-LAX / airline"       | ""
-  skipped    | "1 ZA1 JFK-LAX / passenger"     | ""
-  on_partner | "1 ZA1 JFK-LAX / airline"       | "1 ZB7 JFK-LAX"
-  downgraded | "2 ZA1 JFK-LAX first / airline" | "2 ZA1 JFK-LAX"
-  diverted   | "1 ZA1 JFK-LAX / airline"       | "1 ZA1 JFK-MIA"
-  rerouted   | "1 ZA2 JFK-MIA / airline, 1 ZA3 MIA-LAX / airline" | "2 ZB7 JFK-LAX"
-  later      | "3 ZA1 JFK-LAX"                 | "3 ZA1 JFK-LAX"
-  capped     | "1 ZA2 JFK-MIA / passenger, 1 ZA3 MIA-LAX / airline" | "3 ZX7 JFK-LAX"
+table Itinerary | booked: Str                     | flown: Str {
+  emptied       | ""                              | ""
+  kept          | "1 ZA1 JFK-LAX"                 | "1 ZA1 JFK-LAX"
+  canceled      | "1 ZA1 JFK-LAX / airline"       | ""
+  skipped       | "1 ZA1 JFK-LAX / passenger"     | ""
+  on_partner    | "1 ZA1 JFK-LAX / airline"       | "1 ZB7 JFK-LAX"
+  downgraded    | "2 ZA1 JFK-LAX first / airline" | "2 ZA1 JFK-LAX"
+  diverted      | "1 ZA1 JFK-LAX / airline"       | "1 ZA1 JFK-MIA"
+  rerouted      | "1 ZA2 JFK-MIA / airline, 1 ZA3 MIA-LAX / airline" | "2 ZB7 JFK-LAX"
+  later         | "3 ZA1 JFK-LAX"                 | "3 ZA1 JFK-LAX"
+  capped        | "1 ZA2 JFK-MIA / passenger, 1 ZA3 MIA-LAX / airline" | "3 ZX7 JFK-LAX"
 }
 
 table Paid  | leg: Str {
@@ -169,9 +169,9 @@ fn model_waits(listed: Trip, through: Date?) -> Bool {
   end is some(latest) and through is some(last_day) and latest > last_day
 }
 
-// The plans end on days 1 to 3.
-type Day = Int where 0 <= it <= 3
-data Run { plans: Map<Owner, Plan>, through: Day?, lacks_partner: Bool }
+// The itineraries end on days 1 to 3.
+type LastDay = Int where 0 <= it <= 3
+data Run { itineraries: Map<Owner, Itinerary>, through: LastDay?, lacks_partner: Bool }
 
 fn read_back(lines: [Posting]) -> Ledger { Ledger.decode(lines.map(next => next.line()).join("")) }
 
@@ -186,8 +186,13 @@ test "one settlement after another matches a plain model, and keeps the rules" (
 
   for run in runs {
     all_charts = test_charts().filter(chart => not run.lacks_partner or chart.carrier != "ZB")
-    comparisons = run.plans.map((owner, plan) => {
-      listed = Trip { ..trip(plan.booked, plan.flown), member: owner.member, name: owner.title }
+    comparisons = run.itineraries.map((owner, itinerary) => {
+      listed = Trip {
+        ..trip(itinerary.booked, itinerary.flown),
+        member: owner.member,
+        name: owner.title,
+      }
+
       compare(listed, all_charts)
     })
 
