@@ -17,22 +17,38 @@ const one_trip = `
                "cabin": "economy"}]}]
   `
 
-fn with_files(charts_json: Str, trips_json: Str, scene: fn()) {
-  files = [("charts", charts_json.bytes), ("trips", trips_json.bytes)]
-  scenarios.run(main, autostart: false, files: files, scene)
+// Runs the program on a new machine, whose files are named charts, trips and ledger.csv.
+fn run_miles(
+  arguments: Str,
+  charts_json: Str = one_chart,
+  trips_json: Str = one_trip,
+  ledger_csv: Str = "",
+) -> CommandResult {
+  files = [
+    ("charts", charts_json.bytes),
+    ("trips", trips_json.bytes),
+    ("ledger.csv", ledger_csv.bytes),
+  ]
+
+  var ended = CommandResult {}
+  scenarios.run(main, autostart: false, files: files, () => {
+    ended = run_command(arguments)
+    expect scenarios.read_file("ledger.csv") == ledger_csv
+  })
+
+  ended
+}
+
+fn failure(exit_code: Int, message: Str) -> CommandResult {
+  CommandResult { exit_code, stderr: "miles: {message}\n" }
 }
 
 fn expect_refusal(charts_json: Str, trips_json: Str, message: Str) {
-  with_files(charts_json, trips_json, () => {
-    expect run_command("charts trips")
-      == CommandResult { exit_code: 1, stderr: "miles: {message}\n" }
-  })
+  expect run_miles("charts trips", charts_json, trips_json) == failure(1, message)
 }
 
 fn expect_report(charts_json: Str, all_trips: [Trip], stdout: Str) {
-  with_files(charts_json, json.encode(all_trips), () => {
-    expect run_command("charts trips") == CommandResult { stdout }
-  })
+  expect run_miles("charts trips", charts_json, json.encode(all_trips)) == CommandResult { stdout }
 }
 
 const one_report = """
@@ -51,16 +67,12 @@ const one_report = """
   """
 
 test "prints both awards" with scenarios {
-  with_files(one_chart, one_trip, () => {
-    expect run_command("charts trips") == CommandResult { stdout: one_report }
-  })
+  expect run_miles("charts trips") == CommandResult { stdout: one_report }
 }
 
 test "no trips earn nothing" with scenarios {
   stdout = "Change  Old award  New award  Gain\nTotal           0          0     0\n"
-  with_files("[]", "[]", () => {
-    expect run_command("charts trips") == CommandResult { stdout }
-  })
+  expect run_miles("charts trips", "[]", "[]") == CommandResult { stdout }
 }
 
 test "a name can't add lines to the report" with scenarios {
@@ -118,11 +130,8 @@ test "two charts can't start together" with scenarios {
 }
 
 test "a missing file or operand exits with 2" with scenarios {
-  with_files(one_chart, one_trip, () => {
-    expect run_command("charts x")
-      == CommandResult { exit_code: 2, stderr: "miles: x: no such file or folder\n" }
-    expect run_command("charts").exit_code == 2
-  })
+  expect run_miles("charts x") == failure(2, "x: no such file or folder")
+  expect run_miles("charts").exit_code == 2
 }
 
 test "a bad trip leaves no report of the good ones before it" with scenarios {
@@ -132,11 +141,9 @@ test "a bad trip leaves no report of the good ones before it" with scenarios {
 }
 
 test "a disagreement with Python exits with 4" with scenarios {
-  stderr = "miles: Home: the flown legs earn 3704, but Python says 3703\n"
   Legacy.award.answer_next(3703)
-  with_files(one_chart, one_trip, () => {
-    expect run_command("charts trips") == CommandResult { exit_code: 4, stderr }
-  })
+  expect run_miles("charts trips")
+    == failure(4, "Home: the flown legs earn 3704, but Python says 3703")
 }
 
 test "a codeshare that each partner files as its own trip is refused" with scenarios {
@@ -343,42 +350,25 @@ test "every chart in the file reaches every trip" (
     all_trips.push(given)
   }
 
-  with_files(json.encode(all_charts), json.encode(all_trips), () => {
-    report_text = run_command("charts trips").stdout
-    awards = report_text.lines().filter(line => line.starts_with("  Old award"))
-    expect awards.map(line => copy line) == expected
-  })
+  printed = run_miles("charts trips", json.encode(all_charts), json.encode(all_trips)).stdout
+  awards = printed.lines().filter(line => line.starts_with("  Old award"))
+  expect awards.map(line => copy line) == expected
 }
 
-fn expect_settling(
-  ledger_csv: Str,
-  all_trips: [Trip],
-  expected: CommandResult,
-  through: Str? = none,
-) {
+fn run_settling(ledger_csv: Str, all_trips: [Trip], through: Str?) -> CommandResult {
   option = through.map(date => " --through {date}") else ""
-  trips_json = json.encode(all_trips)
-  files = [
-    ("ledger.csv", ledger_csv.bytes),
-    ("charts", sample_charts.bytes),
-    ("trips", trips_json.bytes),
-  ]
-
-  scenarios.run(main, autostart: false, files: files, () => {
-    expect run_command("--settle ledger.csv{option} charts trips") == expected
-    expect scenarios.read_file("ledger.csv") == ledger_csv
-  })
+  arguments = "--settle ledger.csv{option} charts trips"
+  run_miles(arguments, sample_charts, json.encode(all_trips), ledger_csv)
 }
 
 // It also appends the lines, and expects nothing from a second run.
 fn expect_settlement(ledger_csv: Str, all_trips: [Trip], stdout: Str, through: Str? = none) {
-  expect_settling(ledger_csv, all_trips, CommandResult { stdout }, through)
-  expect_settling(ledger_csv + stdout, all_trips, CommandResult {}, through)
+  expect run_settling(ledger_csv, all_trips, through) == CommandResult { stdout }
+  expect run_settling(ledger_csv + stdout, all_trips, through) == CommandResult {}
 }
 
 fn expect_unsettled(ledger_csv: Str, all_trips: [Trip], message: Str, through: Str? = none) {
-  refusal = CommandResult { exit_code: 1, stderr: "miles: {message}\n" }
-  expect_settling(ledger_csv, all_trips, refusal, through)
+  expect run_settling(ledger_csv, all_trips, through) == failure(1, message)
 }
 
 fn storm() -> Trip {
@@ -493,9 +483,7 @@ test "a flight moves to another trip when both are listed" with scenarios {
 test "two trips with one member and name are refused, but only when settling" with scenarios {
   commutes = [as_booked("Commute", "2 ZA1 JFK-LAX"), as_booked("Commute", "9 ZA1 JFK-LAX")]
   expect_unsettled("", commutes, "trips: Commute: member M1 has two trips with this name")
-  with_files(sample_charts, json.encode(commutes), () => {
-    expect run_command("charts trips").exit_code == 0
-  })
+  expect run_miles("charts trips", sample_charts, json.encode(commutes)).exit_code == 0
 }
 
 test "a ledger that was cut short is refused" with scenarios {
@@ -520,10 +508,8 @@ test "settling keeps the report's refusals" with scenarios {
 }
 
 test "a missing ledger exits with 2, and doesn't count as empty" with scenarios {
-  with_files(one_chart, each(one_trip, "[]"), () => {
-    expect run_command("--settle x charts trips")
-      == CommandResult { exit_code: 2, stderr: "miles: x: no such file or folder\n" }
-  })
+  expect run_miles("--settle x charts trips", trips_json: each(one_trip, "[]"))
+    == failure(2, "x: no such file or folder")
 }
 
 // This is day 31, so day 32 is the first of April.
@@ -643,11 +629,7 @@ test "a flight that moves into a waiting trip is taken back now" with scenarios 
 }
 
 fn expect_wrong_options(options: Str, message: Str) {
-  with_files(one_chart, one_trip, () => {
-    scenarios.write_file("ledger.csv", "")
-    expect run_command("{options} charts trips")
-      == CommandResult { exit_code: 2, stderr: "miles: {message} (see --help)\n" }
-  })
+  expect run_miles("{options} charts trips") == failure(2, "{message} (see --help)")
 }
 
 test "--through needs --settle, and a date that the trips file would allow" with scenarios {
@@ -663,17 +645,12 @@ test "--through needs --settle, and a date that the trips file would allow" with
 test "a forgotten date is blamed on --through, and a forgotten operand isn't" with scenarios {
   settling = "--settle ledger.csv --through"
   expect_wrong_options(settling, "--through must be a date, such as 2026-01-02")
-
-  stderr = "miles: too few arguments for CHARTS TRIPS: expected 2 (see --help)\n"
-  with_files(one_chart, one_trip, () => {
-    expect run_command("{settling} {march} charts") == CommandResult { exit_code: 2, stderr }
-  })
+  expect run_miles("{settling} {march} charts")
+    == failure(2, "too few arguments for CHARTS TRIPS: expected 2 (see --help)")
 }
 
 test "the help shows --through" with scenarios {
-  with_files("[]", "[]", () => {
-    expect run_command("--help").stdout.contains("--through DATE")
-  })
+  expect run_miles("--help").stdout.contains("--through DATE")
 }
 
 const paid_in_march = "M1,West,flown,2026-03-02,ZA,1,JFK,LAX,2469\n"
@@ -823,10 +800,9 @@ test "a chart at 0% takes miles back, and other legs with no chart settle" with 
     M3,Wrong airline,flown,2026-03-02,ZX,1,JFK,LAX,-2469
 
     """
-  with_files(json.encode([chart("ZA", 1, 100), chart("ZB", 1, 0)]), json.encode(all_trips), () => {
-    scenarios.write_file("ledger.csv", had)
-    expect run_command("--settle ledger.csv charts trips") == CommandResult { stdout }
-  })
+  charts_json = json.encode([chart("ZA", 1, 100), chart("ZB", 1, 0)])
+  expect run_miles("--settle ledger.csv charts trips", charts_json, json.encode(all_trips), had)
+    == CommandResult { stdout }
 }
 
 test "a diverted flight covers its own booking, and no other of its route" with scenarios {
