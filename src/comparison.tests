@@ -6,8 +6,15 @@ import ./legs { Cabin }
 import ./trips { Party }
 
 // Returns the old award and the new one.
-fn awards(booked: Str, flown: Str, status: Status = :basic) -> (Int, Int) {
-  compared = compare(trip(booked, flown, status), test_charts())
+fn awards(
+  booked: Str,
+  flown: Str,
+  status: Status = :basic,
+  charts: [Chart] = test_charts(),
+) -> (Int, Int) {
+  given = trip(booked, flown, status)
+  check_trips([given])
+  compared = compare(given, charts)
   (compared.old_miles, compared.award.miles)
 }
 
@@ -40,6 +47,13 @@ test "a delay into a worse chart keeps the booked date's rate" {
   expect awards("19 ZA1 JFK-LAX / airline", "20 ZA1 JFK-LAX") == (1235, 2469)
 }
 
+test "a booked leg has its own date's chart, whatever was flown" {
+  charts = [chart("ZA", -58, 75), chart("ZA", 123, 100)]
+  booked = "123 ZA1 JFK-LAX / airline"
+  expect awards(booked, "122 ZA1 JFK-LAX", charts: charts) == (1852, 2469)
+  expect awards(booked, "", charts: charts) == (0, 2469)
+}
+
 test "a top-up has the booking's bonuses, and earns no more" {
   expect awards("1 ZA1 JFK-LAX first / airline", "1 ZX1 JFK-LAX", :platinum) == (0, 3 * 2469)
 }
@@ -67,6 +81,21 @@ test "a canceled leg gives no guarantee to a return that the passenger skipped" 
 test "one replacement for a forced and a chosen change is topped up for both, under the cap" {
   expect awards("1 ZA1 JFK-MIA / airline, 1 ZA2 MIA-LAX / passenger", "1 ZA3 JFK-LAX")
     == (2469, 3430)
+}
+
+test "a leg that the passenger gave up isn't paid in full" {
+  expect awards("1 ZA1 BOS-JFK / airline, 1 ZA2 JFK-SYD first / passenger", "1 ZA5 BOS-ORD")
+    == (864, 864 + 500)
+}
+
+test "a top-up is the shortfall, up to the airline's legs with their bonuses" {
+  // These are a gold member's miles in economy.
+  (nonstop, to_miami, from_miami) = (3704, 1638, 3507)
+  flown = "1 ZA5 JFK-LAX"
+  expect awards("1 ZA1 JFK-MIA / airline, 1 ZA2 MIA-LAX / passenger", flown, :gold)
+    == (nonstop, to_miami + from_miami)
+  expect awards("1 ZA1 JFK-MIA / airline, 1 ZA2 MIA-LAX first / passenger", flown, :gold)
+    == (nonstop, nonstop + to_miami)
 }
 
 test "the cap is all the airline's legs in the replacement, and nothing if they'd earn nothing" {
@@ -123,7 +152,6 @@ test "a tour earns what its stages earn, one by one" (stages: [Stage; 4], status
     expected += max(python_miles(actual, status, test_charts()), guaranteed)
   }
 
-  check_trips([trip(booked.join(","), flown.join(","), status)])
   expect awards(booked.join(","), flown.join(","), status)
     == (python_miles(flown, status, test_charts()), expected)
 }

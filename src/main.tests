@@ -205,61 +205,6 @@ test "another number, member or day, or a leg that was given up, isn't a codesha
   expect_report(sample_charts, all_trips, stdout)
 }
 
-test "a leg that the passenger gave up isn't paid in full" with scenarios {
-  booked = "1 ZA1 BOS-JFK / airline, 1 ZA2 JFK-SYD first / passenger"
-  stdout = """
-    Gave up Sydney (member M1, basic)
-                Date        Flight  Route    Cabin    Distance   Base  +Cabin  +Status   Miles
-      rerouted and cabin changed, by the airline and the passenger:
-        booked  2026-03-01  ZA 1    BOS-JFK  economy       187    500       0        0     500
-        booked  2026-03-01  ZA 2    JFK-SYD  first       9,950  9,950   9,950        0  19,900
-        flown   2026-03-01  ZA 5    BOS-ORD  economy       864    864       0        0     864
-        top-up                                                                             500
-      Old award 864, new award 1,364
-
-    Change    Old award  New award  Gain
-    rerouted        864      1,364   500
-    Total           864      1,364   500
-
-    """
-  expect_report(sample_charts, [named("Gave up Sydney", booked, "1 ZA5 BOS-ORD")], stdout)
-}
-
-test "a top-up is the shortfall, up to the airline's legs with their bonuses" with scenarios {
-  flown = "1 ZA5 JFK-LAX"
-  under = trip("1 ZA1 JFK-MIA / airline, 1 ZA2 MIA-LAX / passenger", flown, :gold)
-  over = trip("1 ZA1 JFK-MIA / airline, 1 ZA2 MIA-LAX first / passenger", flown, :gold)
-  all_trips = [
-    Trip { ..under, name: "Under the cap" },
-    Trip { ..over, name: "At the cap", member: "M2" },
-  ]
-  stdout = """
-    Under the cap (member M1, gold)
-                Date        Flight  Route    Cabin    Distance   Base  +Cabin  +Status  Miles
-      rerouted, by the airline and the passenger:
-        booked  2026-03-01  ZA 1    JFK-MIA  economy     1,092  1,092       0      546  1,638
-        booked  2026-03-01  ZA 2    MIA-LAX  economy     2,338  2,338       0    1,169  3,507
-        flown   2026-03-01  ZA 5    JFK-LAX  economy     2,469  2,469       0    1,235  3,704
-        top-up                                                                          1,441
-      Old award 3,704, new award 5,145
-
-    At the cap (member M2, gold)
-                Date        Flight  Route    Cabin    Distance   Base  +Cabin  +Status  Miles
-      rerouted and cabin changed, by the airline and the passenger:
-        booked  2026-03-01  ZA 1    JFK-MIA  economy     1,092  1,092       0      546  1,638
-        booked  2026-03-01  ZA 2    MIA-LAX  first       2,338  2,338   2,338    1,169  5,845
-        flown   2026-03-01  ZA 5    JFK-LAX  economy     2,469  2,469       0    1,235  3,704
-        top-up                                                                          1,638
-      Old award 3,704, new award 5,342
-
-    Change    Old award  New award   Gain
-    rerouted      7,408     10,487  3,079
-    Total         7,408     10,487  3,079
-
-    """
-  expect_report(sample_charts, all_trips, stdout)
-}
-
 test "a shuttle can be flown again after a return to another airport of its city" with scenarios {
   shuttle = as_booked("Shuttle", "1 ZA1 LGA-BOS, 1 ZA2 BOS-JFK, 1 ZA3 LGA-BOS")
   stdout = """
@@ -293,38 +238,66 @@ test "a shuttle from an unknown airport is refused for that airport" with scenar
   expect_refusal(sample_charts, json.encode([lost]), "Lost: QQQ isn't a known airport")
 }
 
-test "a booked leg has its own date's chart, whatever was flown" with scenarios {
-  // Day 123 is the first of July.
-  all_charts = [chart("ZA", -58, 75), chart("ZA", 123, 100)]
-  booked = "123 ZA1 JFK-LAX / airline"
+test "a report has the trips in order, and then a total for each kind of change" with scenarios {
   all_trips = [
-    named("A day early", booked, "122 ZA1 JFK-LAX"),
-    named("Never left", booked, "", member: "M2"),
+    named(
+      "Gave up Sydney",
+      "1 ZA1 BOS-JFK / airline, 1 ZA2 JFK-SYD first / passenger",
+      "1 ZA5 BOS-ORD",
+    ),
+    named("On a partner", overnight, "2 ZB7 JFK-LAX, 3 ZA2 LAX-JFK, 4 ZA3 JFK-BOS", member: "M2"),
+    named(
+      "A day early",
+      "123 ZA1 JFK-LAX / airline, 130 ZA2 LAX-SFO / passenger, 131 ZA3 SFO-JFK / airline",
+      "122 ZA1 JFK-LAX",
+    ),
   ]
 
   stdout = """
+    Gave up Sydney (member M1, basic)
+                Date        Flight  Route    Cabin    Distance   Base  +Cabin  +Status   Miles
+      rerouted and cabin changed, by the airline and the passenger:
+        booked  2026-03-01  ZA 1    BOS-JFK  economy       187    500       0        0     500
+        booked  2026-03-01  ZA 2    JFK-SYD  first       9,950  9,950   9,950        0  19,900
+        flown   2026-03-01  ZA 5    BOS-ORD  economy       864    864       0        0     864
+        top-up                                                                             500
+      Old award 864, new award 1,364
+
+    On a partner (member M2, basic)
+                Date        Flight  Route    Cabin    Distance   Base  +Cabin  +Status  Miles
+      moved to another airline, by the airline:
+        booked  2026-03-02  ZA 1    JFK-LAX  economy     2,469  2,469       0        0  2,469
+        flown   2026-03-02  ZB 7    JFK-LAX  economy     2,469  1,235       0        0  1,235
+        top-up                                                                          1,234
+      as booked:
+        flown   2026-03-03  ZA 2    LAX-JFK  economy     2,469  2,469       0        0  2,469
+      added:
+        flown   2026-03-04  ZA 3    JFK-BOS  economy       187    500       0        0    500
+      Old award 4,204, new award 5,438
+
     A day early (member M1, basic)
                 Date        Flight  Route    Cabin    Distance   Base  +Cabin  +Status  Miles
       rescheduled, by the airline:
-        booked  2026-07-01  ZA 1    JFK-LAX  economy     2,469  2,469       0        0  2,469
-        flown   2026-06-30  ZA 1    JFK-LAX  economy     2,469  1,852       0        0  1,852
-        top-up                                                                            617
-      Old award 1,852, new award 2,469
-
-    Never left (member M2, basic)
-                Date        Flight  Route    Cabin    Distance   Base  +Cabin  +Status  Miles
+        booked  2026-07-01  ZA 1    JFK-LAX  economy     2,469  1,852       0        0  1,852
+        flown   2026-06-30  ZA 1    JFK-LAX  economy     2,469  2,469       0        0  2,469
+      canceled, by the passenger:
+        booked  2026-07-08  ZA 2    LAX-SFO  economy       338    254       0        0    254
       canceled, by the airline:
-        booked  2026-07-01  ZA 1    JFK-LAX  economy     2,469  2,469       0        0  2,469
-        top-up                                                                          2,469
-      Old award 0, new award 2,469
+        booked  2026-07-09  ZA 3    SFO-JFK  economy     2,580  1,935       0        0  1,935
+        top-up                                                                          1,935
+      Old award 2,469, new award 4,404
 
-    Change       Old award  New award   Gain
-    rescheduled      1,852      2,469    617
-    canceled             0      2,469  2,469
-    Total            1,852      4,938  3,086
+    Change                    Old award  New award   Gain
+    as booked                     2,469      2,469      0
+    rerouted                        864      1,364    500
+    moved to another airline      1,235      2,469  1,234
+    rescheduled                   2,469      2,469      0
+    canceled                          0      1,935  1,935
+    added                           500        500      0
+    Total                         7,537     11,206  3,669
 
     """
-  expect_report(json.encode(all_charts), all_trips, stdout)
+  expect_report(sample_charts, all_trips, stdout)
 }
 
 // There are few carriers and days, so that each chart is likely to matter to some leg.
