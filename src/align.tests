@@ -1,5 +1,8 @@
+import ./checks { check_trips }
+import ./comparison { compare }
 import ./earning { rate }
-import ./helpers { Route, test_charts, trip }
+import ./helpers { Route, overnight, test_charts, trip }
+import ./misplaced { check_places }
 
 fn routes(legs: [RatedLeg]) -> Text {
   legs.map(rated => "{rated.leg.origin}-{rated.leg.destination}").join(" ")
@@ -15,11 +18,22 @@ fn matched(booked_text: Str, flown_text: Str) -> List<Match> {
   align(booked, flown)
 }
 
-// Writes each match as "booked legs > flown legs".
+// Writes a match as "booked legs > flown legs".
+fn outline(legs: Match) -> Text {
+  "{routes(legs.booked.map(booking => booking.rated))} > {routes(legs.flown)}"
+}
+
 fn aligned(booked: Str, flown: Str) -> List<Text> {
-  matched(booked, flown).map(each => {
-    "{routes(each.booked.map(booking => booking.rated))} > {routes(each.flown)}"
-  })
+  matched(booked, flown).map(each => outline(each))
+}
+
+// Gives each match with its top-up, for a trip that says who changed its legs and isn't refused.
+fn topped_up(booked: Str, flown: Str) -> List<(Text, Int)> {
+  given = trip(booked, flown)
+  check_trips([given])
+  compared = compare(given, test_charts())
+  check_places([compared])
+  compared.award.credits.map(credit => (outline(credit.legs), credit.top_up))
 }
 
 test "a flight covers its own booking, whatever the cabin" {
@@ -97,6 +111,41 @@ test "a diverted shuttle starts its own replacement, whichever of the day's it i
     == [" > BOS-DCA DCA-BOS", "BOS-DCA > BOS-IAD"]
 }
 
+test "a diverted flight covers its own booking, and no other of its route" {
+  evening = "2 ZA1 BOS-DCA / passenger, 2 ZA2 DCA-BOS / passenger, 2 ZA3 BOS-DCA / airline"
+  expect topped_up(evening, "2 ZA3 BOS-IAD")
+    == [("BOS-DCA > ", 0), ("DCA-BOS > ", 0), ("BOS-DCA > BOS-IAD", 0)]
+
+  morning = "2 ZA1 BOS-DCA / airline, 2 ZA2 DCA-BOS / passenger, 2 ZA3 BOS-DCA / passenger"
+  expect topped_up(morning, "2 ZA1 BOS-IAD")
+    == [("BOS-DCA > BOS-IAD", 0), ("DCA-BOS > ", 0), ("BOS-DCA > ", 0)]
+
+  expect topped_up("2 ZA1 BOS-LAX / airline", "2 ZA1 BOS-DEN, 2 ZA7 DEN-LAX")
+    == [("BOS-LAX > BOS-DEN DEN-LAX", 0)]
+}
+
+test "a tour's skipped or canceled leg isn't merged with the way home" {
+  expect topped_up(
+    "2 ZA1 JFK-YYZ / airline, 12 ZA2 YYZ-LAX / passenger, 14 ZA3 LAX-JFK / airline",
+    "3 ZA11 JFK-YYZ, 14 ZA12 LAX-BOS, 14 ZA13 BOS-JFK",
+  ) == [("JFK-YYZ > JFK-YYZ", 0), ("YYZ-LAX > ", 0), ("LAX-JFK > LAX-BOS BOS-JFK", 0)]
+  expect topped_up(
+    "2 ZA1 BOS-ATL / airline, 9 ZA2 ATL-SIN / passenger, 11 ZA3 SIN-BOS / airline",
+    "3 ZA11 BOS-ATL, 11 ZA12 SIN-SEA, 11 ZA13 SEA-BOS",
+  ) == [("BOS-ATL > BOS-ATL", 0), ("ATL-SIN > ", 0), ("SIN-BOS > SIN-SEA SEA-BOS", 0)]
+  expect topped_up(
+    "2 ZA1 BOS-LHR / airline, 9 ZA2 LHR-CDG / airline, 11 ZA3 CDG-BOS / airline",
+    "3 ZA11 BOS-LHR, 11 ZA12 ORY-JFK, 11 ZA13 JFK-BOS",
+  ) == [("BOS-LHR > BOS-LHR", 0), ("LHR-CDG > ", 500), ("CDG-BOS > ORY-JFK JFK-BOS", 0)]
+}
+
+test "a leg that's listed after a kept flight doesn't replace one that was booked before it" {
+  expect topped_up(overnight, "3 ZA2 LAX-JFK, 3 ZB7 JFK-LAX")
+    == [("JFK-LAX > ", 2469), ("LAX-JFK > LAX-JFK", 0), (" > JFK-LAX", 0)]
+  expect topped_up(overnight.replace("airline", "passenger"), "3 ZA2 LAX-JFK, 2 ZB7 JFK-LAX")
+    == [("JFK-LAX > ", 0), ("LAX-JFK > LAX-JFK", 0), (" > JFK-LAX", 0)]
+}
+
 // With the same number and origin, the flown leg is the booked flight, whether or not it's
 // diverted.
 data DaysLegs { booked: Route?, flown: Route?, is_same_number: Bool }
@@ -151,6 +200,19 @@ test "each gap takes the first booked leg that's left" {
     "1 ZA1 JFK-ORD, 2 ZA2 BOS-DCA, 2 ZA3 DCA-BOS, 2 ZA4 BOS-MIA",
     "1 ZB1 JFK-DEN, 2 ZB2 BOS-MIA, 2 ZB3 BOS-ATL",
   ) == ["JFK-ORD > JFK-DEN", "BOS-DCA DCA-BOS > BOS-MIA", "BOS-MIA > BOS-ATL"]
+}
+
+test "a gap passes over the booking of a flight that was flown earlier" {
+  expect topped_up(
+    "2 ZA1 BOS-DCA, 2 ZA2 DCA-MIA / airline, 2 ZA3 MIA-BOS / airline, 2 ZA4 BOS-DCA / airline",
+    "2 ZA1 BOS-DCA, 2 ZA11 BOS-MIA",
+  )
+    == [
+      ("BOS-DCA > BOS-DCA", 0),
+      ("DCA-MIA > ", 922),
+      ("MIA-BOS > ", 1260),
+      ("BOS-DCA > BOS-MIA", 0),
+    ]
 }
 
 test "a gap doesn't part a diverted flight from its booking" {

@@ -47,8 +47,15 @@ fn expect_refusal(charts_json: Str, trips_json: Str, message: Str) {
   expect run_miles("charts trips", charts_json, trips_json) == failure(1, message)
 }
 
-fn expect_report(charts_json: Str, all_trips: [Trip], stdout: Str) {
-  expect run_miles("charts trips", charts_json, json.encode(all_trips)) == CommandResult { stdout }
+// Each trip comes with its old award and its new one. They're all in one file, which isn't refused.
+fn expect_awards(cases: [(Trip, Int, Int)], charts_json: Str = sample_charts) {
+  ended = run_miles("charts trips", charts_json, json.encode(cases.map(each => each.0)))
+  expect ended.exit_code == 0 and ended.stderr == ""
+
+  printed = ended.stdout.lines().filter(line => line.starts_with("  Old award"))
+  expect printed.map(line => copy line) == cases.map(((_, old_miles, new_miles)) => {
+    "  Old award {old_miles.with_commas()}, new award {new_miles.with_commas()}"
+  })
 }
 
 const one_report = """
@@ -155,75 +162,26 @@ test "a codeshare that each partner files as its own trip is refused" with scena
 }
 
 test "another number, member or day, or a leg that was given up, isn't a codeshare" with scenarios {
-  all_trips = [
-    as_booked("Morning", "1 ZA1 LGA-BOS, 1 ZA2 BOS-LGA"),
-    as_booked("Evening", "1 ZA3 LGA-BOS"),
-    as_booked("Colleague", "1 ZB7 LGA-BOS", member: "M2"),
-    as_booked("Next day", "2 ZB7 LGA-BOS"),
-    named("Given up", "1 ZB9 LGA-BOS / passenger", ""),
-  ]
+  expect_awards([
+    (as_booked("Morning", "1 ZA1 LGA-BOS, 1 ZA2 BOS-LGA"), 1000, 1000),
+    (as_booked("Evening", "1 ZA3 LGA-BOS"), 500, 500),
+    (as_booked("Colleague", "1 ZB7 LGA-BOS", member: "M2"), 250, 250),
+    (as_booked("Next day", "2 ZB7 LGA-BOS"), 250, 250),
+    (named("Given up", "1 ZB9 LGA-BOS / passenger", ""), 0, 0),
+  ])
+}
 
-  stdout = """
-    Morning (member M1, basic)
-               Date        Flight  Route    Cabin    Distance  Base  +Cabin  +Status  Miles
-      as booked:
-        flown  2026-03-01  ZA 1    LGA-BOS  economy       184   500       0        0    500
-      as booked:
-        flown  2026-03-01  ZA 2    BOS-LGA  economy       184   500       0        0    500
-      Old award 1,000, new award 1,000
-
-    Evening (member M1, basic)
-               Date        Flight  Route    Cabin    Distance  Base  +Cabin  +Status  Miles
-      as booked:
-        flown  2026-03-01  ZA 3    LGA-BOS  economy       184   500       0        0    500
-      Old award 500, new award 500
-
-    Colleague (member M2, basic)
-               Date        Flight  Route    Cabin    Distance  Base  +Cabin  +Status  Miles
-      as booked:
-        flown  2026-03-01  ZB 7    LGA-BOS  economy       184   250       0        0    250
-      Old award 250, new award 250
-
-    Next day (member M1, basic)
-               Date        Flight  Route    Cabin    Distance  Base  +Cabin  +Status  Miles
-      as booked:
-        flown  2026-03-02  ZB 7    LGA-BOS  economy       184   250       0        0    250
-      Old award 250, new award 250
-
-    Given up (member M1, basic)
-                Date        Flight  Route    Cabin    Distance  Base  +Cabin  +Status  Miles
-      canceled, by the passenger:
-        booked  2026-03-01  ZB 9    LGA-BOS  economy       184   250       0        0    250
-      Old award 0, new award 0
-
-    Change     Old award  New award  Gain
-    as booked      2,000      2,000     0
-    canceled           0          0     0
-    Total          2,000      2,000     0
-
-    """
-  expect_report(sample_charts, all_trips, stdout)
+test "a tour's skipped leg can be flown on the member's own ticket" with scenarios {
+  booked = "2 ZA1 JFK-YYZ / airline, 12 ZA2 YYZ-LAX / passenger, 14 ZA3 LAX-JFK / airline"
+  expect_awards([
+    (named("Tour", booked, "3 ZA11 JFK-YYZ, 14 ZA12 LAX-BOS, 14 ZA13 BOS-JFK"), 3605, 3605),
+    (as_booked("My own ticket", "12 ZB9 YYZ-LAX"), 1086, 1086),
+  ])
 }
 
 test "a shuttle can be flown again after a return to another airport of its city" with scenarios {
   shuttle = as_booked("Shuttle", "1 ZA1 LGA-BOS, 1 ZA2 BOS-JFK, 1 ZA3 LGA-BOS")
-  stdout = """
-    Shuttle (member M1, basic)
-               Date        Flight  Route    Cabin    Distance  Base  +Cabin  +Status  Miles
-      as booked:
-        flown  2026-03-01  ZA 1    LGA-BOS  economy       184   500       0        0    500
-      as booked:
-        flown  2026-03-01  ZA 2    BOS-JFK  economy       187   500       0        0    500
-      as booked:
-        flown  2026-03-01  ZA 3    LGA-BOS  economy       184   500       0        0    500
-      Old award 1,500, new award 1,500
-
-    Change     Old award  New award  Gain
-    as booked      1,500      1,500     0
-    Total          1,500      1,500     0
-
-    """
-  expect_report(sample_charts, [shuttle], stdout)
+  expect_awards([(shuttle, 1500, 1500)])
 }
 
 test "a shuttle can't be flown again without a return to its city" with scenarios {
@@ -297,7 +255,26 @@ test "a report has the trips in order, and then a total for each kind of change"
     Total                         7,537     11,206  3,669
 
     """
-  expect_report(sample_charts, all_trips, stdout)
+  expect run_miles("charts trips", sample_charts, json.encode(all_trips))
+    == CommandResult { stdout }
+}
+
+test "a downgrade and a move to an airline with no chart are topped up with their bonuses"
+    with scenarios {
+  // ZA's economy rate falls on day 123, and ZC's rates are all 0% from day 215.
+  downgraded = trip(
+    "122 ZA1 JFK-LAX premium / airline, 123 ZA2 LAX-JFK",
+    "122 ZA1 JFK-LAX, 123 ZA2 LAX-JFK",
+    :platinum,
+  )
+
+  nothing_earned = trip(
+    "215 ZC1 JFK-BOS first, 216 ZA2 BOS-JFK / airline",
+    "215 ZC1 JFK-BOS first, 216 ZX9 BOS-JFK",
+    :gold,
+  )
+
+  expect_awards([(downgraded, 8642, 8642 + 247), (nothing_earned, 0, 250 + 125)])
 }
 
 // There are few carriers and days, so that each chart is likely to matter to some leg.
@@ -313,19 +290,16 @@ test "every chart in the file reaches every trip" (
   rebookings: [Rebooking; 4],
 ) with scenarios {
   all_charts = rates.map((start, economy) => chart(start.airline.code, start.day, economy))
-  var all_trips = List<Trip>(), expected = List<Text>()
+  var cases = List<(Trip, Int, Int)>()
   for at, rebooking in rebookings {
     flown = rebooking.flown.map(slot => slot.leg(2)) else ""
     given = Trip { ..trip("{rebooking.booked.leg(1)} / airline", flown), member: "M{at}" }
     old_miles = Legacy.award(given.flown, :basic, all_charts)
     new_miles = max(old_miles, Legacy.award(given.booked_legs(), :basic, all_charts))
-    expected.push("  Old award {old_miles.with_commas()}, new award {new_miles.with_commas()}")
-    all_trips.push(given)
+    cases.push((given, old_miles, new_miles))
   }
 
-  printed = run_miles("charts trips", json.encode(all_charts), json.encode(all_trips)).stdout
-  awards = printed.lines().filter(line => line.starts_with("  Old award"))
-  expect awards.map(line => copy line) == expected
+  expect_awards(cases, json.encode(all_charts))
 }
 
 fn run_settling(ledger_csv: Str, all_trips: [Trip], through: Str?) -> CommandResult {
@@ -696,53 +670,17 @@ test "a partner's flight that's listed last isn't paid on top of the full top-up
 test "a leg that's in order, on another day or the passenger's change isn't refused"
     with scenarios {
   own_change = overnight.replace("airline", "passenger")
-  all_trips = [
-    named("In order", overnight, "2 ZB7 JFK-LAX, 3 ZA2 LAX-JFK"),
-    named("Back the next day", overnight, "3 ZA2 LAX-JFK, 3 ZB7 JFK-LAX", member: "M2"),
-    named("My own change", own_change, "3 ZA2 LAX-JFK, 2 ZB7 JFK-LAX", member: "M3"),
-  ]
-
-  stdout = """
-    In order (member M1, basic)
-                Date        Flight  Route    Cabin    Distance   Base  +Cabin  +Status  Miles
-      moved to another airline, by the airline:
-        booked  2026-03-02  ZA 1    JFK-LAX  economy     2,469  2,469       0        0  2,469
-        flown   2026-03-02  ZB 7    JFK-LAX  economy     2,469  1,235       0        0  1,235
-        top-up                                                                          1,234
-      as booked:
-        flown   2026-03-03  ZA 2    LAX-JFK  economy     2,469  2,469       0        0  2,469
-      Old award 3,704, new award 4,938
-
-    Back the next day (member M2, basic)
-                Date        Flight  Route    Cabin    Distance   Base  +Cabin  +Status  Miles
-      canceled, by the airline:
-        booked  2026-03-02  ZA 1    JFK-LAX  economy     2,469  2,469       0        0  2,469
-        top-up                                                                          2,469
-      as booked:
-        flown   2026-03-03  ZA 2    LAX-JFK  economy     2,469  2,469       0        0  2,469
-      added:
-        flown   2026-03-03  ZB 7    JFK-LAX  economy     2,469  1,235       0        0  1,235
-      Old award 3,704, new award 6,173
-
-    My own change (member M3, basic)
-                Date        Flight  Route    Cabin    Distance   Base  +Cabin  +Status  Miles
-      canceled, by the passenger:
-        booked  2026-03-02  ZA 1    JFK-LAX  economy     2,469  2,469       0        0  2,469
-      as booked:
-        flown   2026-03-03  ZA 2    LAX-JFK  economy     2,469  2,469       0        0  2,469
-      added:
-        flown   2026-03-02  ZB 7    JFK-LAX  economy     2,469  1,235       0        0  1,235
-      Old award 3,704, new award 3,704
-
-    Change                    Old award  New award   Gain
-    as booked                     7,407      7,407      0
-    moved to another airline      1,235      2,469  1,234
-    canceled                          0      2,469  2,469
-    added                         2,470      2,470      0
-    Total                        11,112     14,815  3,703
-
-    """
-  expect_report(sample_charts, all_trips, stdout)
+  (home, partner) = (2469, 1235)
+  flown = home + partner
+  expect_awards([
+    (named("In order", overnight, "2 ZB7 JFK-LAX, 3 ZA2 LAX-JFK"), flown, flown + 2469 - partner),
+    (
+      named("Next day", overnight, "3 ZA2 LAX-JFK, 3 ZB7 JFK-LAX", member: "M2"),
+      flown,
+      flown + 2469,
+    ),
+    (named("My change", own_change, "3 ZA2 LAX-JFK, 2 ZB7 JFK-LAX", member: "M3"), flown, flown),
+  ])
 }
 
 test "a missing chart doesn't take back miles, even if the trip waits" with scenarios {
@@ -776,134 +714,4 @@ test "a chart at 0% takes miles back, and other legs with no chart settle" with 
   charts_json = json.encode([chart("ZA", 1, 100), chart("ZB", 1, 0)])
   expect run_miles("--settle ledger.csv charts trips", charts_json, json.encode(all_trips), had)
     == CommandResult { stdout }
-}
-
-test "a diverted flight covers its own booking, and no other of its route" with scenarios {
-  evening = "2 ZA1 BOS-DCA / passenger, 2 ZA2 DCA-BOS / passenger, 2 ZA3 BOS-DCA / airline"
-  morning = "2 ZA1 BOS-DCA / airline, 2 ZA2 DCA-BOS / passenger, 2 ZA3 BOS-DCA / passenger"
-  west = "2 ZA1 BOS-LAX / airline"
-  all_trips = [
-    named("Evening shuttle", evening, "2 ZA3 BOS-IAD"),
-    named("Morning shuttle", morning, "2 ZA1 BOS-IAD", member: "M2"),
-    named("On by another flight", west, "2 ZA1 BOS-DEN, 2 ZA7 DEN-LAX", member: "M3"),
-  ]
-
-  stdout = """
-    Evening shuttle (member M1, basic)
-                Date        Flight  Route    Cabin    Distance  Base  +Cabin  +Status  Miles
-      canceled, by the passenger:
-        booked  2026-03-02  ZA 1    BOS-DCA  economy       399   500       0        0    500
-      canceled, by the passenger:
-        booked  2026-03-02  ZA 2    DCA-BOS  economy       399   500       0        0    500
-      rerouted, by the airline:
-        booked  2026-03-02  ZA 3    BOS-DCA  economy       399   500       0        0    500
-        flown   2026-03-02  ZA 3    BOS-IAD  economy       412   500       0        0    500
-      Old award 500, new award 500
-
-    Morning shuttle (member M2, basic)
-                Date        Flight  Route    Cabin    Distance  Base  +Cabin  +Status  Miles
-      rerouted, by the airline:
-        booked  2026-03-02  ZA 1    BOS-DCA  economy       399   500       0        0    500
-        flown   2026-03-02  ZA 1    BOS-IAD  economy       412   500       0        0    500
-      canceled, by the passenger:
-        booked  2026-03-02  ZA 2    DCA-BOS  economy       399   500       0        0    500
-      canceled, by the passenger:
-        booked  2026-03-02  ZA 3    BOS-DCA  economy       399   500       0        0    500
-      Old award 500, new award 500
-
-    On by another flight (member M3, basic)
-                Date        Flight  Route    Cabin    Distance   Base  +Cabin  +Status  Miles
-      rerouted, by the airline:
-        booked  2026-03-02  ZA 1    BOS-LAX  economy     2,605  2,605       0        0  2,605
-        flown   2026-03-02  ZA 1    BOS-DEN  economy     1,750  1,750       0        0  1,750
-        flown   2026-03-02  ZA 7    DEN-LAX  economy       861    861       0        0    861
-      Old award 2,611, new award 2,611
-
-    Change    Old award  New award  Gain
-    rerouted      3,611      3,611     0
-    canceled          0          0     0
-    Total         3,611      3,611     0
-
-    """
-  expect_report(sample_charts, all_trips, stdout)
-}
-
-test "a tour's skipped or canceled leg isn't merged with the way home" with scenarios {
-  all_trips = [
-    named(
-      "Tour",
-      "2 ZA1 JFK-YYZ / airline, 12 ZA2 YYZ-LAX / passenger, 14 ZA3 LAX-JFK / airline",
-      "3 ZA11 JFK-YYZ, 14 ZA12 LAX-BOS, 14 ZA13 BOS-JFK",
-    ),
-    as_booked("My own ticket", "12 ZB9 YYZ-LAX"),
-    named(
-      "Singapore",
-      "2 ZA1 BOS-ATL / airline, 9 ZA2 ATL-SIN / passenger, 11 ZA3 SIN-BOS / airline",
-      "3 ZA11 BOS-ATL, 11 ZA12 SIN-SEA, 11 ZA13 SEA-BOS",
-      member: "M2",
-    ),
-    named(
-      "By train to Paris",
-      "2 ZA1 BOS-LHR / airline, 9 ZA2 LHR-CDG / airline, 11 ZA3 CDG-BOS / airline",
-      "3 ZA11 BOS-LHR, 11 ZA12 ORY-JFK, 11 ZA13 JFK-BOS",
-      member: "M3",
-    ),
-  ]
-
-  stdout = """
-    Tour (member M1, basic)
-                Date        Flight  Route    Cabin    Distance   Base  +Cabin  +Status  Miles
-      rescheduled, by the airline:
-        booked  2026-03-02  ZA 1    JFK-YYZ  economy       366    500       0        0    500
-        flown   2026-03-03  ZA 11   JFK-YYZ  economy       366    500       0        0    500
-      canceled, by the passenger:
-        booked  2026-03-12  ZA 2    YYZ-LAX  economy     2,171  2,171       0        0  2,171
-      rerouted, by the airline:
-        booked  2026-03-14  ZA 3    LAX-JFK  economy     2,469  2,469       0        0  2,469
-        flown   2026-03-14  ZA 12   LAX-BOS  economy     2,605  2,605       0        0  2,605
-        flown   2026-03-14  ZA 13   BOS-JFK  economy       187    500       0        0    500
-      Old award 3,605, new award 3,605
-
-    My own ticket (member M1, basic)
-               Date        Flight  Route    Cabin    Distance   Base  +Cabin  +Status  Miles
-      as booked:
-        flown  2026-03-12  ZB 9    YYZ-LAX  economy     2,171  1,086       0        0  1,086
-      Old award 1,086, new award 1,086
-
-    Singapore (member M2, basic)
-                Date        Flight  Route    Cabin    Distance   Base  +Cabin  +Status  Miles
-      rescheduled, by the airline:
-        booked  2026-03-02  ZA 1    BOS-ATL  economy       945    945       0        0    945
-        flown   2026-03-03  ZA 11   BOS-ATL  economy       945    945       0        0    945
-      canceled, by the passenger:
-        booked  2026-03-09  ZA 2    ATL-SIN  economy     9,958  9,958       0        0  9,958
-      rerouted, by the airline:
-        booked  2026-03-11  ZA 3    SIN-BOS  economy     9,400  9,400       0        0  9,400
-        flown   2026-03-11  ZA 12   SIN-SEA  economy     8,065  8,065       0        0  8,065
-        flown   2026-03-11  ZA 13   SEA-BOS  economy     2,489  2,489       0        0  2,489
-      Old award 11,499, new award 11,499
-
-    By train to Paris (member M3, basic)
-                Date        Flight  Route    Cabin    Distance   Base  +Cabin  +Status  Miles
-      rescheduled, by the airline:
-        booked  2026-03-02  ZA 1    BOS-LHR  economy     3,256  3,256       0        0  3,256
-        flown   2026-03-03  ZA 11   BOS-LHR  economy     3,256  3,256       0        0  3,256
-      canceled, by the airline:
-        booked  2026-03-09  ZA 2    LHR-CDG  economy       216    500       0        0    500
-        top-up                                                                            500
-      rerouted, by the airline:
-        booked  2026-03-11  ZA 3    CDG-BOS  economy     3,439  3,439       0        0  3,439
-        flown   2026-03-11  ZA 12   ORY-JFK  economy     3,624  3,624       0        0  3,624
-        flown   2026-03-11  ZA 13   JFK-BOS  economy       187    500       0        0    500
-      Old award 7,380, new award 7,880
-
-    Change       Old award  New award  Gain
-    as booked        1,086      1,086     0
-    rerouted        17,783     17,783     0
-    rescheduled      4,701      4,701     0
-    canceled             0        500   500
-    Total           23,570     24,070   500
-
-    """
-  expect_report(sample_charts, all_trips, stdout)
 }
