@@ -58,6 +58,21 @@ pub fn as_booked(name: Str, legs: Str, member: Str = "M1") -> Trip {
 // listed after the way home, without its date being refused.
 pub const overnight = "2 ZA1 JFK-LAX / airline, 3 ZA2 LAX-JFK"
 
+// The airline flew this member nonstop, for a top-up of 1,202.
+pub fn storm() -> Trip {
+  booked = "2 ZA210 JFK-MIA / airline, 2 ZA415 MIA-LAX / airline, 9 ZA22 LAX-JFK"
+  Trip { ..trip(booked, "2 ZA21 JFK-LAX, 9 ZA22 LAX-JFK", :silver), name: "Storm, Miami" }
+}
+
+// This is day 31, so day 32 is the first of April.
+pub const march = "2026-03-31"
+
+// This trip ends on that day. It's another member's, so it can stand beside any of M1's.
+pub fn last_day() -> Trip { as_booked("Last day", "31 ZA100 BOS-JFK", member: "M2") }
+
+// A trip that ends in April has been paid for a flight of March.
+pub const paid_in_april = "M1,April,flown,2026-03-30,ZA,1,JFK,LAX,2469\n"
+
 // Reads one of M1's postings, such as "Test / top_up / 3 ZA12 JFK-LAX / 500".
 pub fn posting(text: Str) -> Posting {
   parts = text.split('/').map(part => part.trim())

@@ -1,7 +1,9 @@
 // These tests run the real main, with the real Python, on a simulated machine.
 import server/scenarios { CommandResult, run_command }
 import ./charts { Percent }
-import ./helpers { Airline, as_booked, chart, named, overnight, sample_charts, trip }
+import ./helpers {
+  Airline, as_booked, chart, last_day, march, named, overnight, sample_charts, trip,
+}
 import ./legacy { Legacy }
 
 const one_chart = `
@@ -18,7 +20,7 @@ const one_trip = `
   `
 
 // Runs the program on a new machine, whose files are named charts, trips and ledger.csv.
-fn run_miles(
+pub fn run_miles(
   arguments: Str,
   charts_json: Str = one_chart,
   trips_json: Str = one_trip,
@@ -56,6 +58,22 @@ fn expect_awards(cases: [(Trip, Int, Int)], charts_json: Str = sample_charts) {
   expect printed.map(line => copy line) == cases.map(((_, old_miles, new_miles)) => {
     "  Old award {old_miles.with_commas()}, new award {new_miles.with_commas()}"
   })
+}
+
+fn run_settling(ledger_csv: Str, all_trips: [Trip], through: Str?) -> CommandResult {
+  option = through.map(date => " --through {date}") else ""
+  arguments = "--settle ledger.csv{option} charts trips"
+  run_miles(arguments, sample_charts, json.encode(all_trips), ledger_csv)
+}
+
+// It also appends the lines, and expects nothing from a second run.
+pub fn expect_settlement(ledger_csv: Str, all_trips: [Trip], stdout: Str, through: Str? = none) {
+  expect run_settling(ledger_csv, all_trips, through) == CommandResult { stdout }
+  expect run_settling(ledger_csv + stdout, all_trips, through) == CommandResult {}
+}
+
+pub fn expect_unsettled(ledger_csv: Str, all_trips: [Trip], message: Str, through: Str? = none) {
+  expect run_settling(ledger_csv, all_trips, through) == failure(1, message)
 }
 
 const one_report = """
@@ -302,277 +320,9 @@ test "every chart in the file reaches every trip" (
   expect_awards(cases, json.encode(all_charts))
 }
 
-fn run_settling(ledger_csv: Str, all_trips: [Trip], through: Str?) -> CommandResult {
-  option = through.map(date => " --through {date}") else ""
-  arguments = "--settle ledger.csv{option} charts trips"
-  run_miles(arguments, sample_charts, json.encode(all_trips), ledger_csv)
-}
-
-// It also appends the lines, and expects nothing from a second run.
-fn expect_settlement(ledger_csv: Str, all_trips: [Trip], stdout: Str, through: Str? = none) {
-  expect run_settling(ledger_csv, all_trips, through) == CommandResult { stdout }
-  expect run_settling(ledger_csv + stdout, all_trips, through) == CommandResult {}
-}
-
-fn expect_unsettled(ledger_csv: Str, all_trips: [Trip], message: Str, through: Str? = none) {
-  expect run_settling(ledger_csv, all_trips, through) == failure(1, message)
-}
-
-fn storm() -> Trip {
-  booked = "2 ZA210 JFK-MIA / airline, 2 ZA415 MIA-LAX / airline, 9 ZA22 LAX-JFK"
-  Trip { ..trip(booked, "2 ZA21 JFK-LAX, 9 ZA22 LAX-JFK", :silver), name: "Storm, Miami" }
-}
-
-test "an empty ledger is due all of each award" with scenarios {
-  long_way = "1 ZA1 BOS-JFK / airline, 1 ZA2 JFK-LHR business / airline"
-  capped = "1 ZA1 BOS-JFK / passenger, 1 ZA2 JFK-LAX / airline"
-  all_trips = [
-    storm(),
-    named(`The "long" way`, long_way, "1 ZB3 BOS-LHR", member: "M2"),
-    named("Capped", capped, "1 ZX3 BOS-LAX", member: "M3"),
-  ]
-
-  stdout = """
-    M1,"Storm, Miami",flown,2026-03-02,ZA,21,JFK,LAX,3086
-    M1,"Storm, Miami",flown,2026-03-09,ZA,22,LAX,JFK,3086
-    M1,"Storm, Miami",top-up,2026-03-02,ZA,210,JFK,MIA,1202
-    M2,"The ""long"" way",flown,2026-03-01,ZB,3,BOS,LHR,1628
-    M2,"The ""long"" way",top-up,2026-03-01,ZA,1,BOS,JFK,500
-    M2,"The ""long"" way",top-up,2026-03-01,ZA,2,JFK,LHR,3535
-    M3,Capped,top-up,2026-03-01,ZA,2,JFK,LAX,2469
-
-    """
-  expect_settlement("", all_trips, stdout)
-}
-
-test "a trip that got the old award is due just its top-up" with scenarios {
-  had = """
-    M1,"Storm, Miami",flown,2026-03-02,ZA,21,JFK,LAX,3086
-    M9,Elsewhere,flown,2026-03-02,ZA,21,JFK,LAX,2469
-
-    M1,Last year,flown,2025-05-01,ZA,70,PDX,SLC,630
-    M1,"Storm, Miami",flown,2026-03-09,ZA,22,LAX,JFK,3086
-
-    """
-  stdout = `M1,"Storm, Miami",top-up,2026-03-02,ZA,210,JFK,MIA,1202` + "\n"
-  expect_settlement(had.replace("\n", "\r\n"), [storm()], stdout)
-}
-
-test "a trip that was already corrected prints nothing" with scenarios {
-  had = """
-    M1,"Storm, Miami",top-up,2026-03-02,ZA,210,JFK,MIA,1365
-    M1,"Storm, Miami",top-up,2026-03-02,ZA,415,MIA,LAX,2923
-    M1,"Storm, Miami",flown,2026-03-09,ZA,22,LAX,JFK,3086
-    M1,"Storm, Miami",flown,2026-03-02,ZA,21,JFK,LAX,3086
-    M1,"Storm, Miami",top-up,2026-03-02,ZA,210,JFK,MIA,-163
-    M1,"Storm, Miami",top-up,2026-03-02,ZA,415,MIA,LAX,-2923
-
-    """
-  expect_settlement(had, [storm()], "")
-}
-
-test "a late report, a diversion and a double posting are corrected" with scenarios {
-  had = """
-    M3,West,flown,2026-03-01,ZA,1,JFK,LAX,2469
-    M3,West,flown,2026-03-01,ZA,1,JFK,LAX,2469
-    M2,West,flown,2026-03-04,ZA,1,JFK,LAX,2469
-    M1,West,top-up,2026-03-02,ZA,1,JFK,LAX,2469
-
-    """
-  all_trips = [
-    named("West", "2 ZA1 JFK-LAX / airline", "2 ZB7 JFK-LAX"),
-    named("West", "4 ZA1 JFK-LAX / airline", "4 ZA1 JFK-DEN", member: "M2"),
-    as_booked("West", "1 ZA1 JFK-LAX", member: "M3"),
-  ]
-
-  stdout = """
-    M1,West,flown,2026-03-02,ZB,7,JFK,LAX,1235
-    M1,West,top-up,2026-03-02,ZA,1,JFK,LAX,-1235
-    M2,West,flown,2026-03-04,ZA,1,JFK,DEN,1622
-    M2,West,top-up,2026-03-04,ZA,1,JFK,LAX,847
-    M2,West,flown,2026-03-04,ZA,1,JFK,LAX,-2469
-    M3,West,flown,2026-03-01,ZA,1,JFK,LAX,-2469
-
-    """
-  expect_settlement(had, all_trips, stdout)
-}
-
-test "a codeshare of a flight that's already paid refuses the whole file" with scenarios {
-  had = "M1,Paid in March,top-up,2026-03-01,ZA,1,JFK,LAX,2469\n"
-  partner = as_booked("Partner", "1 ZB7 JFK-LAX")
-  message = "trips: Partner: 2026-03-01 ZB 7 JFK-LAX is already paid, "
-    + "as 2026-03-01 ZA 1 JFK-LAX, in the trip Paid in March"
-  expect_unsettled(had, [partner], message)
-  expect_unsettled(had, [storm(), partner], message)
-}
-
-test "a flight moves to another trip when both are listed" with scenarios {
-  had = """
-    M1,Wrong,flown,2026-03-08,ZA,2,LAX,JFK,2469
-    M1,Wrong,flown,2026-03-01,ZA,1,JFK,LAX,2469
-    M1,Undone,flown,2026-03-01,ZB,7,JFK,LAX,1235
-    M1,Undone,flown,2026-03-01,ZB,7,JFK,LAX,-1235
-
-    """
-  stdout = """
-    M1,Right,flown,2026-03-01,ZA,1,JFK,LAX,4938
-    M1,Wrong,flown,2026-03-08,ZA,2,LAX,JFK,-2469
-    M1,Wrong,flown,2026-03-01,ZA,1,JFK,LAX,-2469
-
-    """
-  expect_settlement(
-    had,
-    [as_booked("Right", "1 ZA1 JFK-LAX first"), named("Wrong", "", "")],
-    stdout,
-  )
-}
-
-test "two trips with one member and name are refused, but only when settling" with scenarios {
-  commutes = [as_booked("Commute", "2 ZA1 JFK-LAX"), as_booked("Commute", "9 ZA1 JFK-LAX")]
-  expect_unsettled("", commutes, "trips: Commute: member M1 has two trips with this name")
-  expect run_miles("charts trips", sample_charts, json.encode(commutes)).exit_code == 0
-}
-
-test "a ledger that was cut short is refused" with scenarios {
-  had = """
-    M1,"Storm, Miami",flown,2026-03-02,ZA,21,JFK,LAX,3086
-    M1,"Storm, Miami",flown,2026-03-09,ZA,22,LAX,JFK,30
-    """
-  message = "ledger.csv: line 2: has no line ending, so its miles may have been cut short"
-  expect_unsettled(had, [storm()], message)
-}
-
-test "a bad line is refused, even if it's another member's" with scenarios {
-  message = "ledger.csv: line 2: must have 9 fields, but has 8"
-  expect_unsettled("\nM9,West,flown,2026-03-01,ZA,1,JFK,LAX\n", [storm()], message)
-}
-
-test "settling keeps the report's refusals" with scenarios {
-  message =
-    "trips: Partner: 2026-03-01 ZB 7 JFK-LAX also earns miles in another of this member's trips"
-  flown = [as_booked("Ours", "1 ZA1 JFK-LAX"), as_booked("Partner", "1 ZB7 JFK-LAX")]
-  expect_unsettled("", flown, message)
-}
-
 test "a missing ledger exits with 2, and doesn't count as empty" with scenarios {
   expect run_miles("--settle x charts trips", trips_json: each(one_trip, "[]"))
     == failure(2, "x: no such file or folder")
-}
-
-// This is day 31, so day 32 is the first of April.
-const march = "2026-03-31"
-
-fn last_day() -> Trip { as_booked("Last day", "31 ZA100 BOS-JFK", member: "M2") }
-
-test "a recent trip waits, and gets no top-up that would be taken back" with scenarios {
-  booked = "32 ZA1 JFK-LAX / airline"
-  in_march = """
-    M2,Last day,flown,2026-03-31,ZA,100,BOS,JFK,500
-    M1,"Storm, Miami",flown,2026-03-02,ZA,21,JFK,LAX,3086
-    M1,"Storm, Miami",flown,2026-03-09,ZA,22,LAX,JFK,3086
-    M1,"Storm, Miami",top-up,2026-03-02,ZA,210,JFK,MIA,1202
-
-    """
-  expect_settlement("", [named("West", booked, ""), last_day(), storm()], in_march, through: march)
-
-  reported = [named("West", booked, "32 ZB7 JFK-LAX"), last_day(), storm()]
-  in_april = """
-    M1,West,flown,2026-04-01,ZB,7,JFK,LAX,1235
-    M1,West,top-up,2026-04-01,ZA,1,JFK,LAX,1234
-
-    """
-  expect_settlement(in_march, reported, in_april, through: "2026-04-30")
-}
-
-test "if every trip waits, nothing is printed" with scenarios {
-  all_trips = [
-    named("Skipped the return", "28 ZA1 JFK-LAX, 33 ZA2 LAX-JFK / passenger", "28 ZA1 JFK-LAX"),
-    named("Stranded overnight", "31 ZA560 ORD-SEA / airline", "32 ZA560 ORD-SEA", member: "M2"),
-    as_booked("Date line", "32 ZA8 HND-HNL, 31 ZA9 HNL-LAX", member: "M3"),
-  ]
-
-  expect_settlement("", all_trips, "", through: march)
-}
-
-test "a waiting trip keeps its miles, and a trip with no legs doesn't wait" with scenarios {
-  had = """
-    M1,West,top-up,2026-04-01,ZA,1,JFK,LAX,2469
-    M2,East,top-up,2026-03-20,ZA,2,LAX,JFK,2469
-    M3,Entered by mistake,flown,2026-04-05,ZA,100,BOS,JFK,500
-
-    """
-  all_trips = [
-    named("West", "32 ZA1 JFK-LAX / airline", "32 ZB7 JFK-LAX"),
-    named("East", "20 ZA2 LAX-JFK / airline", "20 ZB8 LAX-JFK", member: "M2"),
-    named("Entered by mistake", "", "", member: "M3"),
-  ]
-
-  stdout = """
-    M2,East,flown,2026-03-20,ZB,8,LAX,JFK,1235
-    M2,East,top-up,2026-03-20,ZA,2,LAX,JFK,-1235
-    M3,Entered by mistake,flown,2026-04-05,ZA,100,BOS,JFK,-500
-
-    """
-  expect_settlement(had, all_trips, stdout, through: march)
-}
-
-test "the refusals cover waiting trips too" with scenarios {
-  west = as_booked("West", "41 ZA1 JFK-LAX")
-  had = "M1,Spring,flown,2026-04-10,ZA,1,JFK,LAX,2469\n"
-  paid = "trips: West: 2026-04-10 ZA 1 JFK-LAX is already paid, "
-    + "as 2026-04-10 ZA 1 JFK-LAX, in the trip Spring"
-  expect_unsettled(had, [last_day(), west], paid, through: march)
-
-  lost = as_booked("Somewhere new", "41 ZA3 JFK-QQQ")
-  unknown = "Somewhere new: QQQ isn't a known airport"
-  expect_unsettled("", [last_day(), lost], unknown, through: march)
-
-  repeated = "trips: West: member M1 has two trips with this name"
-  expect_unsettled("", [as_booked("West", "2 ZA1 JFK-LAX"), west], repeated, through: march)
-
-  both_ways = as_booked("Both ways", "31 ZA100 BOS-JFK, 41 ZA101 JFK-BOS", member: "M2")
-  twice =
-    "trips: Both ways: 2026-03-31 ZA 100 BOS-JFK also earns miles in another of this member's trips"
-  expect_unsettled("", [last_day(), both_ways], twice, through: march)
-}
-
-const paid_in_april = "M1,April,flown,2026-03-30,ZA,1,JFK,LAX,2469\n"
-
-fn april() -> Trip { as_booked("April", "31 ZA3 JFK-LAX, 35 ZA2 LAX-JFK") }
-
-test "a flight that would stay paid in a waiting trip isn't paid again" with scenarios {
-  (booked, flown, leg) = each(
-    ("", "30 ZA1 JFK-LAX", "ZA 1"),
-    ("", "30 ZB7 JFK-LAX", "ZB 7"),
-    ("30 ZA1 JFK-LAX / airline", "", "ZA 1"),
-  )
-
-  all_trips = [last_day(), named("March", booked, flown), april()]
-  message = "trips: March: 2026-03-30 {leg} JFK-LAX is already paid, "
-    + "as 2026-03-30 ZA 1 JFK-LAX, in the trip April, which waits for a later --through"
-  expect_unsettled(paid_in_april, all_trips, message, through: march)
-}
-
-test "a flight moves out of a trip once that trip no longer waits" with scenarios {
-  all_trips = [as_booked("March", "30 ZA1 JFK-LAX"), april()]
-  expect_settlement(paid_in_april, all_trips, "", through: "2026-03-29")
-
-  paid = "M1,March,flown,2026-03-30,ZA,1,JFK,LAX,2469\n"
-  taken_back = paid_in_april.replace("2469", "-2469")
-  stdout = paid
-    + "M1,April,flown,2026-03-31,ZA,3,JFK,LAX,2469\n"
-    + "M1,April,flown,2026-04-04,ZA,2,LAX,JFK,2469\n"
-    + taken_back
-  expect_settlement(paid_in_april, all_trips, stdout, through: "2026-04-04")
-
-  // It needn't wait for that if the miles were already taken back.
-  expect_settlement(paid_in_april + taken_back, all_trips, paid, through: march)
-}
-
-test "a flight that moves into a waiting trip is taken back now" with scenarios {
-  had = "M1,March,flown,2026-03-30,ZA,1,JFK,LAX,2469\n"
-  all_trips = [named("March", "", ""), as_booked("April", "30 ZA1 JFK-LAX, 35 ZA2 LAX-JFK")]
-  expect_settlement(had, all_trips, had.replace("2469", "-2469"), through: march)
 }
 
 fn expect_wrong_options(options: Str, message: Str) {
@@ -600,64 +350,6 @@ test "the help shows --through" with scenarios {
   expect run_miles("--help").stdout.contains("--through DATE")
 }
 
-const paid_in_march = "M1,West,flown,2026-03-02,ZA,1,JFK,LAX,2469\n"
-
-const name_in_use = "trips: West: the ledger pays a trip of this name for other dates. "
-  + "Rename this one, or to move that one, list it with no legs for one run"
-
-test "a reused name doesn't take back an earlier trip's miles, even if it waits" with scenarios {
-  all_trips = [last_day(), as_booked("West", "63 ZA1 JFK-LAX")]
-  expect_unsettled(paid_in_march, all_trips, name_in_use)
-  expect_unsettled(paid_in_march, all_trips, name_in_use, through: march)
-}
-
-test "a trip that would give up its only paid flight has to be emptied first" with scenarios {
-  moved = as_booked("March", "30 ZA1 JFK-LAX")
-  left = as_booked("April", "35 ZA2 LAX-JFK")
-  through = each("2026-03-29", march, "2026-04-04")
-  expect_unsettled(paid_in_april, [moved, left], name_in_use.replace("West", "April"), through)
-
-  lines = "M1,March,flown,2026-03-30,ZA,1,JFK,LAX,2469\n" + paid_in_april.replace("2469", "-2469")
-  expect_settlement(paid_in_april, [moved, named("April", "", "")], lines, through: march)
-  expect_settlement(
-    paid_in_april + lines,
-    [moved, left],
-    "M1,April,flown,2026-04-04,ZA,2,LAX,JFK,2469\n",
-  )
-}
-
-test "a trip is corrected if it's near a paid date, or if it was emptied" with scenarios {
-  had = """
-    M1,A day out,flown,2026-03-02,ZA,1,JFK,LAX,2469
-    M2,Emptied,flown,2026-03-02,ZA,1,JFK,LAX,2469
-    M3,Emptied before,flown,2026-03-02,ZA,1,JFK,LAX,2469
-    M3,Emptied before,flown,2026-03-02,ZA,1,JFK,LAX,-2469
-    M4,Flown weeks late,top-up,2026-03-02,ZA,1,JFK,LAX,2469
-    M5,One leg too many,flown,2026-03-02,ZA,1,JFK,LAX,2469
-    M5,One leg too many,flown,2026-04-20,ZA,2,LAX,JFK,2469
-
-    """
-  all_trips = [
-    as_booked("A day out", "3 ZA1 JFK-LAX"),
-    named("Emptied", "", "", member: "M2"),
-    as_booked("Emptied before", "63 ZA1 JFK-LAX", member: "M3"),
-    named("Flown weeks late", "2 ZA1 JFK-LAX / airline", "46 ZA1 JFK-LAX", member: "M4"),
-    as_booked("One leg too many", "2 ZA1 JFK-LAX", member: "M5"),
-  ]
-
-  stdout = """
-    M1,A day out,flown,2026-03-03,ZA,1,JFK,LAX,2469
-    M1,A day out,flown,2026-03-02,ZA,1,JFK,LAX,-2469
-    M2,Emptied,flown,2026-03-02,ZA,1,JFK,LAX,-2469
-    M3,Emptied before,flown,2026-05-02,ZA,1,JFK,LAX,2469
-    M4,Flown weeks late,flown,2026-04-15,ZA,1,JFK,LAX,2469
-    M4,Flown weeks late,top-up,2026-03-02,ZA,1,JFK,LAX,-2469
-    M5,One leg too many,flown,2026-04-20,ZA,2,LAX,JFK,-2469
-
-    """
-  expect_settlement(had, all_trips, stdout)
-}
-
 test "a partner's flight that's listed last isn't paid on top of the full top-up" with scenarios {
   all_trips = [last_day(), named("Reported late", overnight, "3 ZA2 LAX-JFK, 2 ZB7 JFK-LAX")]
   message = "trips: Reported late: 2026-03-02 ZB 7 JFK-LAX seems out of order, "
@@ -681,37 +373,4 @@ test "a leg that's in order, on another day or the passenger's change isn't refu
     ),
     (named("My change", own_change, "3 ZA2 LAX-JFK, 2 ZB7 JFK-LAX", member: "M3"), flown, flown),
   ])
-}
-
-test "a missing chart doesn't take back miles, even if the trip waits" with scenarios {
-  had = "M1,On a partner,flown,2026-03-02,ZX,7,JFK,LAX,1235\n"
-  all_trips = [last_day(), as_booked("On a partner", "2 ZX7 JFK-LAX")]
-  message = "trips: On a partner: 2026-03-02 ZX 7 JFK-LAX has miles in the ledger, but no chart"
-  expect_unsettled(had, all_trips, message)
-  expect_unsettled(had, all_trips, message, through: "2026-03-01")
-}
-
-test "a chart at 0% takes miles back, and other legs with no chart settle" with scenarios {
-  had = """
-    M1,On a partner,flown,2026-03-02,ZB,7,JFK,LAX,1235
-    M2,No partner,top-up,2026-03-02,ZA,1,JFK,LAX,2000
-    M3,Wrong airline,flown,2026-03-02,ZX,1,JFK,LAX,2469
-
-    """
-  all_trips = [
-    as_booked("On a partner", "2 ZB7 JFK-LAX"),
-    named("No partner", "2 ZA1 JFK-LAX / airline", "2 ZX9 JFK-LAX", member: "M2"),
-    as_booked("Wrong airline", "2 ZA1 JFK-LAX", member: "M3"),
-  ]
-
-  stdout = """
-    M1,On a partner,flown,2026-03-02,ZB,7,JFK,LAX,-1235
-    M2,No partner,top-up,2026-03-02,ZA,1,JFK,LAX,469
-    M3,Wrong airline,flown,2026-03-02,ZA,1,JFK,LAX,2469
-    M3,Wrong airline,flown,2026-03-02,ZX,1,JFK,LAX,-2469
-
-    """
-  charts_json = json.encode([chart("ZA", 1, 100), chart("ZB", 1, 0)])
-  expect run_miles("--settle ledger.csv charts trips", charts_json, json.encode(all_trips), had)
-    == CommandResult { stdout }
 }
