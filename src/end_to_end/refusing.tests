@@ -18,6 +18,11 @@ test "an unknown airport is refused" with scenarios {
   expect_refusal(one_chart, one_trip.replace("LAX", "QQQ"), "Home: QQQ isn't a known airport")
 }
 
+test "a flown leg's unknown airport is named before a booked leg's" with scenarios {
+  lost = named("Lost", "2 ZA1 JFK-PDX / airline", "2 ZA5 JFK-SLC")
+  expect_refusal(sample_charts, json.encode([lost]), "Lost: SLC isn't a known airport")
+}
+
 test "a bad trip leaves no report of the good ones before it" with scenarios {
   entry = one_trip[1..one_trip.size - 1]
   bad = entry.replace("Home", "Lost").replace("LAX", "QQQ").replace("M1", "M2")

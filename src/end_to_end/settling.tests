@@ -99,6 +99,21 @@ test "a flight moves to another trip when both are listed" with scenarios {
   )
 }
 
+test "a balance below 0 is made up, and a name in another case is another trip's" with scenarios {
+  had = """
+    "M1","West","flown","2026-03-02","ZA","1","JFK","LAX","+2000"
+    M1,West,top-up,2026-03-01,ZA,9,PDX,SLC,-40
+    M1,west,flown,2026-03-09,ZA,2,LAX,JFK,2469
+
+    """
+  stdout = """
+    M1,West,flown,2026-03-02,ZA,1,JFK,LAX,469
+    M1,West,top-up,2026-03-01,ZA,9,PDX,SLC,40
+
+    """
+  expect_settlement("\u{feff}{had}", [as_booked("West", "2 ZA1 JFK-LAX")], stdout)
+}
+
 test "a codeshare of a flight that's already paid refuses the whole file" with scenarios {
   had = "M1,Paid in March,top-up,2026-03-01,ZA,1,JFK,LAX,2469\n"
   partner = as_booked("Partner", "1 ZB7 JFK-LAX")
@@ -119,6 +134,7 @@ test "settling keeps the report's refusals" with scenarios {
     "trips: Partner: 2026-03-01 ZB 7 JFK-LAX also earns miles in another of this member's trips"
   flown = [as_booked("Ours", "1 ZA1 JFK-LAX"), as_booked("Partner", "1 ZB7 JFK-LAX")]
   expect_unsettled("", flown, message)
+  expect_unsettled("a bad ledger is read only afterward", flown, message)
 }
 
 test "a ledger that was cut short is refused" with scenarios {

@@ -70,6 +70,26 @@ test "a missing chart doesn't take back miles, even if the trip waits" with scen
   expect_unsettled(had, all_trips, message, through: "2026-03-01")
 }
 
+test "a booked leg's missing chart is named before a flown leg's" with scenarios {
+  had = """
+    M1,West,flown,2026-03-02,ZX,7,JFK,LAX,1235
+    M1,West,top-up,2026-03-02,ZX,1,JFK,LAX,1234
+
+    """
+  message = "trips: West: 2026-03-02 ZX 1 JFK-LAX has miles in the ledger, but no chart"
+  expect_unsettled(had, [named("West", "2 ZX1 JFK-LAX / airline", "2 ZX7 JFK-LAX")], message)
+}
+
+test "a reused name is refused before an earlier trip's missing chart" with scenarios {
+  had = "M2,Uncharted,flown,2026-03-02,ZX,7,JFK,LAX,1235\n" + paid_in_march
+  all_trips = [
+    as_booked("Uncharted", "2 ZX7 JFK-LAX", member: "M2"),
+    as_booked("West", "63 ZA1 JFK-LAX"),
+  ]
+
+  expect_unsettled(had, all_trips, name_in_use)
+}
+
 test "a chart at 0% takes miles back, and other legs with no chart settle" with scenarios {
   had = """
     M1,On a partner,flown,2026-03-02,ZB,7,JFK,LAX,1235
