@@ -2,7 +2,7 @@ import ./checks { check_trips }
 import ./comparison { compare }
 import ./earning { rate }
 import ./helpers { Route, overnight, test_charts, trip }
-import ./misplaced { check_places }
+import ./out_of_order { check_out_of_order }
 
 fn routes(legs: [RatedLeg]) -> Text {
   legs.map(rated => "{rated.leg.origin}-{rated.leg.destination}").join(" ")
@@ -32,7 +32,7 @@ fn topped_up(booked: Str, flown: Str) -> List<(Text, Int)> {
   given = trip(booked, flown)
   check_trips([given])
   compared = compare(given, test_charts())
-  check_places([compared])
+  check_out_of_order([compared])
   compared.award.credits.map(credit => (outline(credit.legs), credit.top_up))
 }
 

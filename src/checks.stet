@@ -8,16 +8,16 @@ import ./trips { Trip, TripId }
 pub data RepeatedChart { chart: Chart }
 pub data RepeatedTrip { trip: TripId }
 
-pub table Fault | message: Str {
-  goes_nowhere  | "lands where it took off"
-  out_of_order  | "is listed after a later leg"
-  repeated      | "is listed twice"
-  codeshare     | "repeats an earlier leg under another flight number"
-  other_trip    | "also earns miles in another of this member's trips"
-  unexplained   | "wasn't flown as booked, so it needs changed_by"
-  swapped       | "is in a different order in the booked and the flown legs"
-  misplaced     | "seems out of order, since its date and route would also be paid as canceled"
-  uncharted     | "has miles in the ledger, but no chart"
+pub table Fault   | message: Str {
+  goes_nowhere    | "lands where it took off"
+  after_later_leg | "is listed after a later leg"
+  repeated        | "is listed twice"
+  codeshare       | "repeats an earlier leg under another flight number"
+  other_trip      | "also earns miles in another of this member's trips"
+  unexplained     | "wasn't flown as booked, so it needs changed_by"
+  swapped         | "is in a different order in the booked and the flown legs"
+  out_of_order    | "seems out of order, since its date and route would also be paid as canceled"
+  uncharted       | "has miles in the ledger, but no chart"
 }
 
 pub data BadLeg { trip: Text, leg: Leg, fault: Fault }
@@ -49,7 +49,7 @@ pub fn check_charts(charts: [Chart]) {
 }
 
 // The ledger couldn't tell two trips with one member and name apart.
-pub fn check_names(trips: [Trip]) {
+pub fn check_repeated_names(trips: [Trip]) {
   claim succeeds == trips.all_distinct(trip => (trip.member, trip.name))
 
   if first_repeat(trips, trip => trip.id()) is some(at) {
@@ -124,7 +124,10 @@ fn check_journey(trip: Str, journey: [Leg], cities: Cities) {
     if leg.origin == leg.destination { fail BadLeg { trip, leg, fault: :goes_nowhere } }
 
     // Dates are local, so crossing the date line can take them back a day.
-    if time.days_between(leg.date, latest) > 1 { fail BadLeg { trip, leg, fault: :out_of_order } }
+    if time.days_between(leg.date, latest) > 1 {
+      fail BadLeg { trip, leg, fault: :after_later_leg }
+    }
+
     if leg.date > latest { latest = leg.date }
   }
 

@@ -38,8 +38,8 @@ test "only a leg between the two, in the same list, is a return" {
 
 test "dates go back only as far as the date line takes them" {
   expect fault("", "2 ZA1 HND-HNL, 1 ZA2 HNL-LAX") is none
-  expect fault("", "3 ZA1 HND-HNL, 1 ZA2 HNL-LAX") == :out_of_order
-  expect fault("", "3 ZA1 HND-HNL, 2 ZA2 HNL-LAX, 1 ZA3 LAX-JFK") == :out_of_order
+  expect fault("", "3 ZA1 HND-HNL, 1 ZA2 HNL-LAX") == :after_later_leg
+  expect fault("", "3 ZA1 HND-HNL, 2 ZA2 HNL-LAX, 1 ZA3 LAX-JFK") == :after_later_leg
 }
 
 test "a change has to say who made it" {

@@ -12,7 +12,7 @@ import ./comparison { Comparison }
 import ./earning
 import ./ledger { Ledger }
 import ./legs { Date }
-import ./misplaced
+import ./out_of_order
 import ./overlaps
 import ./postings { Posting }
 import ./report
@@ -142,7 +142,7 @@ fn run(options: Options) {
       any overlaps.check_overlaps(compared) returned _ {
         compared.map(each => each.trip) == checked
           and not overlaps.has_overlap(compared)
-          and not compared.any(each => misplaced.pays_both_ways(each.award))
+          and not compared.any(each => out_of_order.pays_both_ways(each.award))
       }
     }
   }
@@ -155,7 +155,7 @@ fn run(options: Options) {
         and through == options.through
         and not overlaps.has_overlap(compared)
         and not overlaps.has_paid_flight(compared, against)
-        and not compared.any(each => misplaced.pays_both_ways(each.award))
+        and not compared.any(each => out_of_order.pays_both_ways(each.award))
         and (any read_ledger(_) returned in_file { identical(in_file, against) })
         and any checks.check_trips(checked) returned _ {
           compared.map(each => each.trip) == checked
@@ -198,14 +198,14 @@ fn run(options: Options) {
   comparisons = all_trips.map(trip => compare(trip, all_charts))
   prove comparisons.map(each => each.trip) == all_trips
   overlaps.check_overlaps(comparisons) catch e { fail bad_leg(options.trips, e) }
-  misplaced.check_places(comparisons) catch e { fail bad_leg(options.trips, e) }
+  out_of_order.check_out_of_order(comparisons) catch e { fail bad_leg(options.trips, e) }
 
   if options.settle is some(file) {
     posted = read_ledger(file)
-    checks.check_names(all_trips) catch e { fail repeated_trip(options.trips, e) }
-    overlaps.check_paid(comparisons, posted) catch e { fail already_paid(options.trips, e) }
-    takebacks.check_dates(all_trips, posted) catch e { fail reused_name(options.trips, e) }
-    takebacks.check_charted(all_trips, all_charts, posted) catch e {
+    checks.check_repeated_names(all_trips) catch e { fail repeated_trip(options.trips, e) }
+    overlaps.check_already_paid(comparisons, posted) catch e { fail already_paid(options.trips, e) }
+    takebacks.check_reused_names(all_trips, posted) catch e { fail reused_name(options.trips, e) }
+    takebacks.check_lost_charts(all_trips, all_charts, posted) catch e {
       fail bad_leg(options.trips, e)
     }
 

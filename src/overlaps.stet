@@ -155,7 +155,7 @@ fn all_credited(comparisons: [Comparison]) -> Credited {
 }
 
 // The entries of a trip that's in the file don't count, since they're about to be corrected.
-pub fn check_paid(comparisons: [Comparison], posted: Ledger) {
+pub fn check_already_paid(comparisons: [Comparison], posted: Ledger) {
   claim fails == has_paid_flight(comparisons, posted)
 
   credited = all_credited(comparisons)

@@ -74,7 +74,7 @@ test "one trip may have a route on two airlines, and then no other trip may have
 
 fn paid_twice(trips: [Trip], lines: [Str]) -> AlreadyPaid? {
   comparisons = trips.map(each => compare(each, test_charts()))
-  check_paid(comparisons, ledger_of(lines)) catch e { return e }
+  check_already_paid(comparisons, ledger_of(lines)) catch e { return e }
   none
 }
 

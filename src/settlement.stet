@@ -4,7 +4,9 @@ import ./comparison { Comparison, adds_up }
 import ./dues { Due, due_to, dues, pays }
 import ./ledger { Balances, Ledger }
 import ./legs { Date, Leg }
-import ./overlaps { check_paid, earns_for, earns_in, has_overlap, has_paid_flight, is_one_flight }
+import ./overlaps {
+  check_already_paid, earns_for, earns_in, has_overlap, has_paid_flight, is_one_flight,
+}
 import ./postings { Entry, Posting, added_in, added_to }
 import ./trips { TripId }
 
@@ -143,7 +145,7 @@ pub fn settle_through(
 
   // Nothing is taken back from a waiting trip, so its flights stay paid, like those of a trip
   // that's only in the ledger.
-  if through is not none { check_paid(ready, posted) }
+  if through is not none { check_already_paid(ready, posted) }
 
   settle(ready, posted)
 }

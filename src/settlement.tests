@@ -5,7 +5,7 @@ import ./helpers { day, ledger_of, posting, test_charts, trip }
 import ./legs { Segment }
 import ./overlaps { AlreadyPaid, check_overlaps }
 import ./postings { Entry, Kind }
-import ./takebacks { ReusedName, check_charted, check_dates }
+import ./takebacks { ReusedName, check_lost_charts, check_reused_names }
 import ./trips { Trip, TripId }
 
 fn expect_lines(booked: Str, flown: Str, had: [Str], expected: [Str]) {
@@ -198,24 +198,24 @@ test "one settlement after another matches a plain model, and keeps the rules" (
 
     check_overlaps(comparisons) catch _ { continue }
     if model_refuses(comparisons, lines) {
-      expect check_paid(comparisons, read_back(lines)) fails AlreadyPaid { .. }
+      expect check_already_paid(comparisons, read_back(lines)) fails AlreadyPaid { .. }
       continue
     }
 
-    check_paid(comparisons, read_back(lines))
+    check_already_paid(comparisons, read_back(lines))
     all_trips = comparisons.map(compared => compared.trip)
     if all_trips.any(listed => model_reuses_name(listed, lines)) {
-      expect check_dates(all_trips, read_back(lines)) fails ReusedName { .. }
+      expect check_reused_names(all_trips, read_back(lines)) fails ReusedName { .. }
       continue
     }
 
-    check_dates(all_trips, read_back(lines))
+    check_reused_names(all_trips, read_back(lines))
     if comparisons.any(compared => model_lost_chart(compared, lines)) {
-      expect check_charted(all_trips, all_charts, read_back(lines)) fails BadLeg { .. }
+      expect check_lost_charts(all_trips, all_charts, read_back(lines)) fails BadLeg { .. }
       continue
     }
 
-    check_charted(all_trips, all_charts, read_back(lines))
+    check_lost_charts(all_trips, all_charts, read_back(lines))
     through: Date? = run.through.map(number => day(number))
     ready = comparisons.filter(compared => not model_waits(compared.trip, through))
     if model_refuses(ready, lines) {
@@ -227,8 +227,8 @@ test "one settlement after another matches a plain model, and keeps the rules" (
     expect printed == ready.flat_map(compared => model_lines(compared, lines))
 
     lines.append(printed)
-    expect check_dates(all_trips, read_back(lines)) succeeds
-    expect check_charted(all_trips, all_charts, read_back(lines)) succeeds
+    expect check_reused_names(all_trips, read_back(lines)) succeeds
+    expect check_lost_charts(all_trips, all_charts, read_back(lines)) succeeds
     expect settle_through(comparisons, read_back(lines), through) == []
     for compared in ready {
       id = compared.trip.id()

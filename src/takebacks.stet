@@ -49,7 +49,7 @@ fn reuses_name(trip: Trip, posted: Ledger) -> Bool {
 
 pub data ReusedName { trip: Name }
 
-pub fn check_dates(trips: [Trip], posted: Ledger) {
+pub fn check_reused_names(trips: [Trip], posted: Ledger) {
   claim fails == trips.any(trip => has_reused_name(trip, posted))
 
   for trip in trips {
@@ -89,7 +89,7 @@ fn is_paid(leg: Leg, balances: Balances) -> Bool {
   })
 }
 
-pub fn check_charted(trips: [Trip], charts: [Chart], posted: Ledger) {
+pub fn check_lost_charts(trips: [Trip], charts: [Chart], posted: Ledger) {
   claim fails == trips.any(trip => has_lost_chart(trip, charts, posted))
 
   for trip in trips {

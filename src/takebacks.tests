@@ -14,7 +14,7 @@ test "a trip has to have a leg within a day of an entry that's still paid" {
 }
 
 fn uncharted_in(listed: Trip, charts: [Chart], lines: [Str]) -> Leg? {
-  check_charted([listed], charts, ledger_of(lines)) catch e { return e.leg }
+  check_lost_charts([listed], charts, ledger_of(lines)) catch e { return e.leg }
   none
 }
 

@@ -2,7 +2,7 @@ import ./comparison { compare }
 import ./helpers { leg, overnight, test_charts, trip }
 
 fn misplaced_in(booked: Str, flown: Str) -> Leg? {
-  first_misplaced(compare(trip(booked, flown), test_charts()).award)
+  first_out_of_order(compare(trip(booked, flown), test_charts()).award)
 }
 
 test "the added leg is named, on any airline, whether it's too late or too early" {

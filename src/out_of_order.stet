@@ -41,7 +41,7 @@ fn canceled_routes(earned: Award) -> Set<DatedRoute> {
   routes
 }
 
-fn first_misplaced(earned: Award) -> Leg? {
+fn first_out_of_order(earned: Award) -> Leg? {
   claim (result is not none) == pays_both_ways(earned)
 
   canceled = canceled_routes(earned)
@@ -64,12 +64,12 @@ fn first_misplaced(earned: Award) -> Leg? {
   none
 }
 
-pub fn check_places(comparisons: [Comparison]) {
+pub fn check_out_of_order(comparisons: [Comparison]) {
   claim fails == comparisons.any(compared => pays_both_ways(compared.award))
 
   for compared in comparisons {
-    if first_misplaced(compared.award) is some(leg) {
-      fail BadLeg { trip: compared.trip.name, leg, fault: :misplaced }
+    if first_out_of_order(compared.award) is some(leg) {
+      fail BadLeg { trip: compared.trip.name, leg, fault: :out_of_order }
     }
   }
 }
