@@ -3,24 +3,8 @@ import time
 import ./charts { Chart }
 import ./cities { Cities, cities_in }
 import ./legs { DatedRoute, Leg }
+import ./refusals { BadLeg, RepeatedChart, RepeatedName }
 import ./trips { Trip, TripId }
-
-pub data RepeatedChart { chart: Chart }
-pub data RepeatedTrip { trip: TripId }
-
-pub table Fault   | message: Str {
-  goes_nowhere    | "lands where it took off"
-  after_later_leg | "is listed after a later leg"
-  repeated        | "is listed twice"
-  codeshare       | "repeats an earlier leg under another flight number"
-  other_trip      | "also earns miles in another of this member's trips"
-  unexplained     | "wasn't flown as booked, so it needs changed_by"
-  swapped         | "is in a different order in the booked and the flown legs"
-  out_of_order    | "seems out of order, since its date and route would also be paid as canceled"
-  uncharted       | "has miles in the ledger, but no chart"
-}
-
-pub data BadLeg { trip: Text, leg: Leg, fault: Fault }
 
 // Returns the position of the first item whose key an earlier item has.
 fn first_repeat<T, K: Key + Copy>(items: [T], key: pure fn(T) -> K) -> Size? {
@@ -53,7 +37,7 @@ pub fn check_repeated_names(trips: [Trip]) {
   claim succeeds == trips.all_distinct(trip => (trip.member, trip.name))
 
   if first_repeat(trips, trip => trip.id()) is some(at) {
-    fail RepeatedTrip { trip: trips[at].id() }
+    fail RepeatedName { trip: trips[at].id() }
   }
 }
 
@@ -178,6 +162,7 @@ fn check_changes(trip: Trip) {
     var is_as_booked = false
     if positions.get(leg.flight()) is some(at) {
       if at < previous { fail BadLeg { trip: trip.name, leg, fault: :swapped } }
+
       previous = at
       is_as_booked = trip.flown[at] == leg
     }

@@ -1,4 +1,5 @@
 import ./helpers { trip }
+import ./refusals { Fault }
 
 fn fault(booked: Str, flown: Str) -> Fault? {
   check_trips([trip(booked, flown)]) catch e { return e.fault }

@@ -21,6 +21,12 @@ pub spec fn adds_up(compared: Comparison) -> Bool {
 // The two calculations disagree about the flown legs, so one of them has a bug.
 pub data Mismatch { in_python: Int, in_stet: Int }
 
+Mismatch is Shown {
+  fn text(self) -> Text {
+    "the flown legs earn {@in_stet}, but Python says {@in_python}"
+  }
+}
+
 // Python is asked about a leg just once, so one that was both booked and flown has one value.
 fn rate_legs(trip: Trip, charts: [Chart]) -> Map<Leg, RatedLeg> {
   claim if succeeds {

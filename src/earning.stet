@@ -61,6 +61,10 @@ pub fn RatedLeg.miles(self) -> Size {
 
 pub data UnknownAirport { airport: Airport }
 
+UnknownAirport is Shown {
+  fn text(self) -> Text { "{@airport} isn't a known airport" }
+}
+
 fn city_of(airport: Airport) -> Text { Legacy.city(airport) else fail UnknownAirport { airport } }
 
 // The distance is one that Python gave for this leg's own route.

@@ -41,6 +41,11 @@ table Cause   | exit_code: u8 {
 
 type Failure { cause: Cause, message: Text }
 
+// `place` names the file or the trip that's at fault.
+fn bad_data<Reason: Shown>(place: Str, reason: Reason) -> Failure {
+  Failure { cause: :bad_data, message: "{place}: {reason}" }
+}
+
 fn read_file(file: cli.File) -> List<u8> {
   io.read(file.path()) catch e {
     fail Failure { cause: :unreadable, message: "{e.unquoted()}" }
@@ -58,16 +63,12 @@ fn read_list<T: Json + Owned>(file: cli.File) -> List<T> {
   }
 
   source = read_file(file)
-  json.decode_strict<List<T>>(source) catch e {
-    fail Failure { cause: :bad_data, message: "{file.text()}: {e}" }
-  }
+  json.decode_strict<List<T>>(source) catch e { fail bad_data(file.text(), e) }
 }
 
 fn read_ledger(file: cli.File) -> Ledger {
   source = read_file(file)
-  Ledger.decode(source) catch e {
-    fail Failure { cause: :bad_data, message: "{file.text()}: line {e.number}: {e.reason}" }
-  }
+  Ledger.decode(source) catch e { fail bad_data(file.text(), e) }
 }
 
 fn compare(trip: Trip, all_charts: [Chart]) -> Comparison {
@@ -75,41 +76,10 @@ fn compare(trip: Trip, all_charts: [Chart]) -> Comparison {
 
   comparison.compare(trip, all_charts) catch e {
     fail match e {
-      earning.UnknownAirport(unknown) => Failure {
-        cause: :bad_data,
-        message: "{trip.name}: {unknown.airport} isn't a known airport",
-      }
-      comparison.Mismatch(miles) => Failure {
-        cause: :mismatch,
-        message: "{trip.name}: the flown legs earn {miles.in_stet}, but Python says {miles.in_python}",
-      }
+      earning.UnknownAirport(unknown) => bad_data(trip.name, unknown)
+      comparison.Mismatch(miles) => Failure { cause: :mismatch, message: "{trip.name}: {miles}" }
     }
   }
-}
-
-fn bad_leg(file: cli.File, bad: checks.BadLeg) -> Failure {
-  Failure { cause: :bad_data, message: "{file.text()}: {bad.trip}: {bad.leg} {bad.fault.message}" }
-}
-
-fn repeated_trip(file: cli.File, bad: checks.RepeatedTrip) -> Failure {
-  message = "{file.text()}: {bad.trip.name}: member {bad.trip.member} has two trips with this name"
-  Failure { cause: :bad_data, message }
-}
-
-fn reused_name(file: cli.File, bad: takebacks.ReusedName) -> Failure {
-  message = "{file.text()}: {bad.trip}: the ledger pays a trip of this name for other dates. "
-    + "Rename this one, or to move that one, list it with no legs for one run"
-  Failure { cause: :bad_data, message }
-}
-
-fn already_paid(file: cli.File, bad: overlaps.AlreadyPaid) -> Failure {
-  message = "{file.text()}: {bad.trip}: {bad.leg} is already paid, as {bad.paid_as}, in the trip {bad.paid_in}"
-  Failure { cause: :bad_data, message }
-}
-
-fn paid_in_waiting_trip(file: cli.File, bad: overlaps.AlreadyPaid) -> Failure {
-  failure = already_paid(file, bad)
-  Failure { ..failure, message: "{failure.message}, which waits for a later --through" }
 }
 
 fn output_lost(reason: io.Error) -> Failure {
@@ -186,31 +156,34 @@ fn run(options: Options) {
   }
 
   all_charts = read_list<Chart>(options.charts)
-  checks.check_charts(all_charts) catch e {
-    message = "{options.charts.text()}: {e.chart.carrier} has two charts since {e.chart.since}"
-    fail Failure { cause: :bad_data, message }
-  }
+  checks.check_charts(all_charts) catch e { fail bad_data(options.charts.text(), e) }
 
   all_trips = read_list<Trip>(options.trips)
-  checks.check_trips(all_trips) catch e { fail bad_leg(options.trips, e) }
+  checks.check_trips(all_trips) catch e { fail bad_data(options.trips.text(), e) }
 
   // Every trip is worked out first, so that a bad one leaves no partial report.
   comparisons = all_trips.map(trip => compare(trip, all_charts))
   prove comparisons.map(each => each.trip) == all_trips
-  overlaps.check_overlaps(comparisons) catch e { fail bad_leg(options.trips, e) }
-  out_of_order.check_out_of_order(comparisons) catch e { fail bad_leg(options.trips, e) }
+  overlaps.check_overlaps(comparisons) catch e { fail bad_data(options.trips.text(), e) }
+  out_of_order.check_out_of_order(comparisons) catch e { fail bad_data(options.trips.text(), e) }
 
   if options.settle is some(file) {
     posted = read_ledger(file)
-    checks.check_repeated_names(all_trips) catch e { fail repeated_trip(options.trips, e) }
-    overlaps.check_already_paid(comparisons, posted) catch e { fail already_paid(options.trips, e) }
-    takebacks.check_reused_names(all_trips, posted) catch e { fail reused_name(options.trips, e) }
+    checks.check_repeated_names(all_trips) catch e { fail bad_data(options.trips.text(), e) }
+    overlaps.check_already_paid(comparisons, posted) catch e {
+      fail bad_data(options.trips.text(), e)
+    }
+
+    takebacks.check_reused_names(all_trips, posted) catch e {
+      fail bad_data(options.trips.text(), e)
+    }
+
     takebacks.check_lost_charts(all_trips, all_charts, posted) catch e {
-      fail bad_leg(options.trips, e)
+      fail bad_data(options.trips.text(), e)
     }
 
     lines = settlement.settle_through(comparisons, posted, options.through) catch e {
-      fail paid_in_waiting_trip(options.trips, e)
+      fail bad_data(options.trips.text(), e)
     }
 
     print_postings(lines)

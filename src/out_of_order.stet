@@ -1,8 +1,9 @@
 // Refuses a flown leg that's listed too early or too late to cover the booking that it replaced.
 import ./award { Award }
-import ./checks { BadLeg }
+import ./checks
 import ./comparison { Comparison }
 import ./legs { DatedRoute, Leg }
+import ./refusals { BadLeg }
 
 // One date and route is paid both as canceled by the airline and as added.
 pub spec fn pays_both_ways(earned: Award) -> Bool {

@@ -1,11 +1,12 @@
 // Refuses a flight that would earn miles in two of one member's trips.
 //
 // This comes after the awards, since only they show which booked legs a top-up pays for.
-import ./checks { BadLeg }
+import ./checks
 import ./comparison { Comparison }
 import ./ledger { Ledger }
 import ./legs { Carrier, DatedRoute, Flight, Leg, Segment }
 import ./postings { Entry }
+import ./refusals { AlreadyPaid, BadLeg }
 import ./trips { Member, Name, TripId }
 
 // The leg was flown on this trip, or the airline took it away, or a top-up pays for it.
@@ -123,8 +124,6 @@ pub spec fn has_paid_flight(comparisons: [Comparison], posted: Ledger) -> Bool {
     }
   }
 }
-
-pub data AlreadyPaid { trip: Name, leg: Leg, paid_in: Name, paid_as: Segment }
 
 // Finds the first of the file's legs that would earn for a flight that's been paid.
 fn already_paid(comparisons: [Comparison], paid_in: TripId, paid_as: Segment) -> AlreadyPaid {

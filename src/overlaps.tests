@@ -1,6 +1,7 @@
-import ./checks { Fault, check_trips }
+import ./checks { check_trips }
 import ./comparison { compare }
 import ./helpers { ledger_of, test_charts, trip }
+import ./refusals { AlreadyPaid, Fault }
 import ./trips { Trip }
 
 fn fault_in(trips: [Trip]) -> Fault? {

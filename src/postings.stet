@@ -29,6 +29,10 @@ pub spec fn added_in(lines: [Posting], trip: TripId) -> Int {
 
 pub data BadLine { number: Int, reason: Text }
 
+BadLine is Shown {
+  fn text(self) -> Text { "line {@number}: {@reason}" }
+}
+
 // A csv.Writer would also quote a name that starts with a byte-order mark.
 fn quoted(name: Str) -> Text {
   if name.has(',') or name.has('"') { `"` + name.replace(`"`, `""`) + `"` } else { name }

@@ -8,6 +8,7 @@ import ./overlaps {
   check_already_paid, earns_for, earns_in, has_overlap, has_paid_flight, is_one_flight,
 }
 import ./postings { Entry, Posting, added_in, added_to }
+import ./refusals { PaidInWaitingTrip }
 import ./trips { TripId }
 
 fn as_balances(listed: [Due]) -> Balances {
@@ -145,7 +146,9 @@ pub fn settle_through(
 
   // Nothing is taken back from a waiting trip, so its flights stay paid, like those of a trip
   // that's only in the ledger.
-  if through is not none { check_already_paid(ready, posted) }
+  if through is not none {
+    check_already_paid(ready, posted) catch paid { fail PaidInWaitingTrip { paid } }
+  }
 
   settle(ready, posted)
 }

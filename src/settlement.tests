@@ -1,11 +1,11 @@
 import time
-import ./checks { BadLeg }
 import ./comparison { compare }
 import ./helpers { day, ledger_of, posting, test_charts, trip }
 import ./legs { Segment }
-import ./overlaps { AlreadyPaid, check_overlaps }
+import ./overlaps { check_overlaps }
 import ./postings { Entry, Kind }
-import ./takebacks { ReusedName, check_lost_charts, check_reused_names }
+import ./refusals { AlreadyPaid, BadLeg, PaidInWaitingTrip, ReusedName }
+import ./takebacks { check_lost_charts, check_reused_names }
 import ./trips { Trip, TripId }
 
 fn expect_lines(booked: Str, flown: Str, had: [Str], expected: [Str]) {
@@ -219,7 +219,7 @@ test "one settlement after another matches a plain model, and keeps the rules" (
     through: Date? = run.through.map(number => day(number))
     ready = comparisons.filter(compared => not model_waits(compared.trip, through))
     if model_refuses(ready, lines) {
-      expect settle_through(comparisons, read_back(lines), through) fails AlreadyPaid { .. }
+      expect settle_through(comparisons, read_back(lines), through) fails PaidInWaitingTrip { .. }
       continue
     }
 

@@ -1,10 +1,11 @@
 // Refuses a settlement that would take miles back by mistake.
 import time
 import ./charts { Chart }
-import ./checks { BadLeg }
+import ./checks
 import ./ledger { Balances, Ledger }
 import ./legs { Leg }
 import ./postings { Entry, Kind, Posting }
+import ./refusals { BadLeg, ReusedName }
 import ./trips { Name, Trip }
 
 spec fn all_legs(trip: Trip) -> [Leg] { trip.booked.map(booking => booking.leg.value) + trip.flown }
@@ -46,8 +47,6 @@ fn reuses_name(trip: Trip, posted: Ledger) -> Bool {
       miles.sign() > 0 and (days.has(day - 1) or days.has(day) or days.has(day + 1))
     })
 }
-
-pub data ReusedName { trip: Name }
 
 pub fn check_reused_names(trips: [Trip], posted: Ledger) {
   claim fails == trips.any(trip => has_reused_name(trip, posted))
