@@ -6,6 +6,7 @@ import io
 import json { Json }
 import system
 import time
+import ./already_paid
 import ./charts { Chart }
 import ./checks
 import ./comparison { Comparison }
@@ -124,7 +125,7 @@ fn run(options: Options) {
       lines == settled
         and through == options.through
         and not overlaps.has_overlap(compared)
-        and not overlaps.has_paid_flight(compared, against)
+        and not already_paid.has_paid_flight(compared, against)
         and not compared.any(each => out_of_order.pays_both_ways(each.award))
         and (any read_ledger(_) returned in_file { identical(in_file, against) })
         and any checks.check_trips(checked) returned _ {
@@ -170,7 +171,7 @@ fn run(options: Options) {
   if options.settle is some(file) {
     posted = read_ledger(file)
     checks.check_repeated_names(all_trips) catch e { fail bad_data(options.trips.text(), e) }
-    overlaps.check_already_paid(comparisons, posted) catch e {
+    already_paid.check_already_paid(comparisons, posted) catch e {
       fail bad_data(options.trips.text(), e)
     }
 

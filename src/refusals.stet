@@ -3,7 +3,7 @@
 // These modules do the refusing:
 // - checks.stet looks at the charts and at each trip by itself.
 // - overlaps.stet and out_of_order.stet look at the awards.
-// - overlaps.stet and takebacks.stet look at the ledger, in a settlement.
+// - already_paid.stet and takebacks.stet look at the ledger, in a settlement.
 // - settlement.stet looks at the trips that wait.
 import ./charts { Chart }
 import ./legs { Leg, Segment }

@@ -1,12 +1,11 @@
 // Works out the lines that bring the ledger to what each trip is due.
 import big { Integer }
+import ./already_paid { check_already_paid, has_paid_flight }
 import ./comparison { Comparison, adds_up }
 import ./dues { Due, due_to, dues, pays }
 import ./ledger { Balances, Ledger }
 import ./legs { Date, Leg }
-import ./overlaps {
-  check_already_paid, earns_for, earns_in, has_overlap, has_paid_flight, is_one_flight,
-}
+import ./overlaps { earns_for, earns_in, has_overlap, is_one_flight }
 import ./postings { Entry, Posting, added_in, added_to }
 import ./refusals { PaidInWaitingTrip }
 import ./trips { TripId }
