@@ -22,7 +22,7 @@ fn airports_in(trips: [Trip]) -> Set<Airport> {
 
   var airports = Set<Airport>()
   for trip in trips {
-    for leg in trip.booked_legs() + trip.flown {
+    for leg in trip.booked_then_flown() {
       airports.add(leg.origin)
       airports.add(leg.destination)
     }

@@ -36,7 +36,7 @@ fn rate_legs(trip: Trip, charts: [Chart]) -> Map<Leg, RatedLeg> {
   }
 
   var ratings = Map<Leg, RatedLeg>()
-  for leg in trip.flown + trip.booked_legs() {
+  for leg in trip.flown_then_booked() {
     if not ratings.has(leg) { ratings[leg] = rate(leg, trip.status, charts) }
   }
 

@@ -8,6 +8,7 @@ import ./postings { Entry, Kind, Posting }
 import ./refusals { BadLeg, ReusedName }
 import ./trips { Name, Trip }
 
+// The claims join the legs by themselves, so that a slip in the code's joining can't change both.
 spec fn all_legs(trip: Trip) -> [Leg] { trip.booked.map(booking => booking.leg.value) + trip.flown }
 
 // The ledger pays this trip for something within a day of one of its legs.
@@ -39,7 +40,7 @@ fn reuses_name(trip: Trip, posted: Ledger) -> Bool {
   claim result == has_reused_name(trip, posted)
 
   balances = posted.by_trip.get(trip.id()) else return false
-  days = Set.of((trip.booked_legs() + trip.flown).map(leg => Int(leg.date.day_number())))
+  days = Set.of(trip.booked_then_flown().map(leg => Int(leg.date.day_number())))
   not days.is_empty()
     and balances.by_entry.any((_, miles) => miles.sign() > 0)
     and not balances.by_entry.any((entry, miles) => {
@@ -93,7 +94,7 @@ pub fn check_lost_charts(trips: [Trip], charts: [Chart], posted: Ledger) {
 
   for trip in trips {
     balances = posted.by_trip.get(trip.id()) else continue
-    for leg in trip.booked_legs() + trip.flown {
+    for leg in trip.booked_then_flown() {
       if is_paid(leg, balances)
           and not charts.any(chart => chart.has_started(leg.carrier, leg.date)) {
         fail BadLeg { trip: trip.name, leg, fault: :uncharted }

@@ -31,6 +31,11 @@ pub fn Trip.id(self) -> TripId { TripId { member: @member, name: @name } }
 
 pub fn Trip.booked_legs(self) -> List<Leg> { @booked.map(booking => booking.leg.value) }
 
+// All of a trip's legs, in either order. A refusal names the first one that's at fault, so changing
+// from one order to the other can change its message.
+pub fn Trip.booked_then_flown(self) -> List<Leg> { @booked_legs() + @flown }
+pub fn Trip.flown_then_booked(self) -> List<Leg> { @flown + @booked_legs() }
+
 // A trip that ends after `through` is left for a later settlement. Its last leg needn't be its
 // latest, because of the date line.
 pub fn Trip.waits(self, through: Date?) -> Bool {
