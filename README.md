@@ -177,7 +177,7 @@ member in economy, by the sample charts):
   LAX-BOS two days later, BOS-SFO covers both ways. So a return that the passenger skipped is topped
   up, by 2,512 miles, or an upgrade on the way home pays for a downgrade on the way out.
 - A way that wasn't flown, if the other way used its hub. With BOS-LAX and LAX-ORD-BOS booked, and
-  only BOS-ORD-SFO flown, the journeys seem to meet in Chicago. The top-up is 3,482 miles if the
+  only BOS-ORD-SFO flown, the journeys are split in Chicago. The top-up is 3,482 miles if the
   airline changed both ways, and 2,605 if the passenger skipped the way home.
 - A weekly commute that's moved by a week. The flights that it shares with the booking cover
   themselves, so the first week is topped up as canceled, and the last also earns as added.

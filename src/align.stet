@@ -1,5 +1,15 @@
-// Lines a trip's flown legs up with its booked ones.
+// Lines a trip's flown legs up with its booked ones, as matches. README.md calls a match a
+// replacement.
+//
+// A flight that's in both journeys was *kept* if it landed where it was booked to, in any cabin,
+// and otherwise it was *diverted*. A *split* is a point in both journeys where one match ends and
+// the next starts. The work takes three files, and each calls the next:
+// 1. This one gives each kept flight a match of its own, and makes the other matches from the
+//    splits of each *stretch* of legs that's left between those.
+// 2. splits.stet chooses a stretch's splits, so that they follow README.md's two rules.
+// 3. guess.stet guesses all that those rules leave open, by cities, dates and distances.
 import ./earning { RatedLeg }
+import ./legs { Leg }
 import ./splits { splits }
 import ./trips { Party }
 
@@ -15,9 +25,9 @@ pub spec fn is_as_booked(booked: [RatedBooking], flown: [RatedLeg]) -> Bool {
   booked.size == flown.size and every at in 0..flown.size { booked[at].rated == flown[at] }
 }
 
-// A flight that was diverted is the start of a rerouting, so it doesn't count as the same.
-fn is_same_flight(a: RatedLeg, b: RatedLeg) -> Bool {
-  a.leg.flight() == b.leg.flight() and a.leg.destination == b.leg.destination
+// A diverted flight doesn't stand alone as a kept one does, since it's the start of a rerouting.
+fn is_kept(booked: Leg, flown: Leg) -> Bool {
+  booked.flight() == flown.flight() and booked.destination == flown.destination
 }
 
 // Each booked leg that nobody changed was flown, and no two flights have swapped places.
@@ -38,7 +48,7 @@ pub spec fn is_in_step(booked: [RatedBooking], flown: [RatedLeg]) -> Bool {
 }
 
 // Either the match was flown as booked, or someone changed each of its booked legs.
-pub spec fn is_kept_or_changed(legs: Match) -> Bool {
+pub spec fn is_as_booked_or_changed(legs: Match) -> Bool {
   is_as_booked(legs.booked, legs.flown)
     or legs.booked.all(booking => booking.changed_by is not none)
 }
@@ -47,8 +57,8 @@ pub spec fn Match.has_both(self, booking: RatedBooking, rated: RatedLeg) -> Bool
   @booked.has(booking) and @flown.has(rated)
 }
 
-// A flight that was both booked and flown is in one match, wherever it landed.
-pub spec fn covers_own_bookings(
+// Each flight that was kept or diverted is in one match with its booking.
+pub spec fn flights_cover_bookings(
   matches: [Match],
   booked: [RatedBooking],
   flown: [RatedLeg],
@@ -80,11 +90,11 @@ spec fn covers_up_to(
   }
 }
 
-// Matches the legs between two meetings. Booked legs that nothing replaced stand alone, so that one
+// Matches the legs between two splits. Booked legs that nothing replaced stand alone, so that one
 // which the passenger skipped gets no guarantee from one which the airline canceled.
-fn between_meetings(booked: [RatedBooking], flown: [RatedLeg]) -> List<Match> {
+fn between_splits(booked: [RatedBooking], flown: [RatedLeg]) -> List<Match> {
   claim all_booked(result) == booked and all_flown(result) == flown
-  claim covers_own_bookings(result, booked, flown)
+  claim flights_cover_bookings(result, booked, flown)
 
   if flown.is_empty() {
     return booked.map(booking => Match { booked: [booking], flown: [] })
@@ -93,9 +103,8 @@ fn between_meetings(booked: [RatedBooking], flown: [RatedLeg]) -> List<Match> {
   [Match { booked: copy booked, flown: copy flown }]
 }
 
-// Matches a stretch of the trip in which no booked flight was flown to its destination. It lies
-// between two flights that were, unless it starts or ends the trip.
-fn replacements(
+// Matches a stretch, which has a kept flight on each side unless it starts or ends the trip.
+fn match_stretch(
   booked: [RatedBooking],
   flown: [RatedLeg],
   kept_before: RatedLeg?,
@@ -104,31 +113,29 @@ fn replacements(
   claim all_booked(result) == booked and all_flown(result) == flown
   claim if booked.is_empty() and flown.is_empty() { result.is_empty() }
   claim if booked.all(booking => booking.changed_by is not none) {
-    result.all(each => is_kept_or_changed(each))
+    result.all(each => is_as_booked_or_changed(each))
   }
 
-  claim covers_own_bookings(result, booked, flown)
+  claim flights_cover_bookings(result, booked, flown)
 
-  if flown.is_empty() { return between_meetings(booked, flown) }
+  if flown.is_empty() { return between_splits(booked, flown) }
 
   var matches = List<Match>(), booked_done = 0, flown_done = 0
   for next in splits(booked.map(booking => booking.rated), flown, kept_before, kept_after) {
     invariant all_booked(matches) == booked[..booked_done]
     invariant all_flown(matches) == flown[..flown_done]
     invariant if booked.all(booking => booking.changed_by is not none) {
-      matches.all(each => is_kept_or_changed(each))
+      matches.all(each => is_as_booked_or_changed(each))
     }
 
     invariant covers_up_to(matches, booked, flown, booked_done, flown_done)
 
-    matches.append(
-      between_meetings(booked[booked_done..next.booked], flown[flown_done..next.flown])
-    )
+    matches.append(between_splits(booked[booked_done..next.booked], flown[flown_done..next.flown]))
     booked_done = next.booked
     flown_done = next.flown
   }
 
-  matches + between_meetings(booked[booked_done..], flown[flown_done..])
+  matches + between_splits(booked[booked_done..], flown[flown_done..])
 }
 
 pub fn align(booked: [RatedBooking], flown: [RatedLeg]) -> List<Match> {
@@ -140,10 +147,10 @@ pub fn align(booked: [RatedBooking], flown: [RatedLeg]) -> List<Match> {
   claim if is_as_booked(booked, flown) { result.all(each => is_as_booked(each.booked, each.flown)) }
 
   // A leg that nobody changed is never swept into a replacement, which its guarantee would top up.
-  claim if is_in_step(booked, flown) { result.all(each => is_kept_or_changed(each)) }
+  claim if is_in_step(booked, flown) { result.all(each => is_as_booked_or_changed(each)) }
 
-  // **A flight that was flown covers its own booking.**
-  claim if is_in_step(booked, flown) { covers_own_bookings(result, booked, flown) }
+  // **A flight that was flown covers its booking,** whether it was kept or diverted.
+  claim if is_in_step(booked, flown) { flights_cover_bookings(result, booked, flown) }
 
   var matches = List<Match>(), booked_done = 0, flown_done = 0
   for booked_at, booking in booked {
@@ -162,16 +169,16 @@ pub fn align(booked: [RatedBooking], flown: [RatedLeg]) -> List<Match> {
       every at in booked_done..booked_at { booked[at].changed_by is not none }
     }
 
-    invariant if is_in_step(booked, flown) { matches.all(each => is_kept_or_changed(each)) }
+    invariant if is_in_step(booked, flown) { matches.all(each => is_as_booked_or_changed(each)) }
     invariant if is_in_step(booked, flown) {
       covers_up_to(matches, booked, flown, booked_done, flown_done)
     }
 
     skipped =
-      flown[flown_done..].find_where(leg => is_same_flight(leg, booking.rated)) else continue
+      flown[flown_done..].find_where(rated => is_kept(booking.rated.leg, rated.leg)) else continue
     flown_at = flown_done + skipped
     matches.append(
-      replacements(
+      match_stretch(
         booked[booked_done..booked_at],
         flown[flown_done..flown_at],
         flown[..flown_done].last(),
@@ -184,5 +191,5 @@ pub fn align(booked: [RatedBooking], flown: [RatedLeg]) -> List<Match> {
   }
 
   matches
-    + replacements(booked[booked_done..], flown[flown_done..], flown[..flown_done].last(), none)
+    + match_stretch(booked[booked_done..], flown[flown_done..], flown[..flown_done].last(), none)
 }

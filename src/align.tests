@@ -36,7 +36,7 @@ fn topped_up(booked: Str, flown: Str) -> List<(Text, Int)> {
   compared.award.credits.map(credit => (outline(credit.legs), credit.top_up))
 }
 
-test "a flight covers its own booking, whatever the cabin" {
+test "a flight covers its booking, whatever the cabin" {
   expect aligned("", "").is_empty()
   expect aligned("1 ZA1 BOS-ORD, 1 ZA2 ORD-LAX first", "1 ZA1 BOS-ORD, 1 ZA2 ORD-LAX")
     == ["BOS-ORD > BOS-ORD", "ORD-LAX > ORD-LAX"]
@@ -74,7 +74,7 @@ test "hubs on the way out aren't taken for the same hubs on the way home" {
   ) == ["BOS-ORD ORD-DEN DEN-LAX > BOS-LAX", "LAX-BOS > LAX-ORD ORD-DEN DEN-BOS"]
 }
 
-test "journeys meet at two airports of one city" {
+test "journeys are split at two airports of one city" {
   expect aligned("1 ZA1 JFK-LHR, 8 ZA2 LHR-JFK", "1 ZB1 EWR-LGW, 8 ZB2 LGW-EWR")
     == ["JFK-LHR > EWR-LGW", "LHR-JFK > LGW-EWR"]
 }
@@ -111,7 +111,7 @@ test "a diverted shuttle starts its own replacement, whichever of the day's it i
     == [" > BOS-DCA DCA-BOS", "BOS-DCA > BOS-IAD"]
 }
 
-test "a diverted flight covers its own booking, and no other of its route" {
+test "a diverted flight covers its booking, and no other of its route" {
   evening = "2 ZA1 BOS-DCA / passenger, 2 ZA2 DCA-BOS / passenger, 2 ZA3 BOS-DCA / airline"
   expect topped_up(evening, "2 ZA3 BOS-IAD")
     == [("BOS-DCA > ", 0), ("DCA-BOS > ", 0), ("BOS-DCA > BOS-IAD", 0)]

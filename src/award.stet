@@ -1,7 +1,7 @@
 // The new award: what was flown, plus a top-up wherever the airline's change would have cost miles.
 import ./align {
-  Match, RatedBooking, align, all_booked, all_flown, covers_own_bookings, is_as_booked, is_in_step,
-  is_kept_or_changed,
+  Match, RatedBooking, align, all_booked, all_flown, flights_cover_bookings, is_as_booked,
+  is_in_step, is_as_booked_or_changed,
 }
 import ./earning { RatedLeg }
 
@@ -37,7 +37,7 @@ pub type Credit { pub readonly legs: Match, pub readonly top_up: Int, pub readon
 
 fn credit(legs: Match) -> Credit {
   claim result.legs == legs
-  claim if is_kept_or_changed(legs) { result.miles >= miles_owed(legs.booked) }
+  claim if is_as_booked_or_changed(legs) { result.miles >= miles_owed(legs.booked) }
   claim if is_as_booked(legs.booked, legs.flown) { result.top_up == 0 }
 
   flown = legs.flown.sum(leg => leg.miles())
@@ -64,7 +64,7 @@ pub fn award(booked: [RatedBooking], flown: [RatedLeg]) -> Award {
   claim if is_as_booked(booked, flown) { result.miles == miles_flown(flown) }
 
   claim if is_in_step(booked, flown) {
-    covers_own_bookings(result.credits.map(each => each.legs), booked, flown)
+    flights_cover_bookings(result.credits.map(each => each.legs), booked, flown)
   }
 
   matches = align(booked, flown)

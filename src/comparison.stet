@@ -83,7 +83,7 @@ pub fn compare(trip: Trip, charts: [Chart]) -> Comparison {
     })
   }
 
-  // **A flight that was flown covers its own booking,** wherever it landed.
+  // **A flight that was flown covers its booking,** whether it was kept or diverted.
   claim if succeeds and is_sound(trip) {
     every booking in trip.booked {
       every leg in trip.flown {

@@ -1,4 +1,4 @@
-// These go through the awards, since a wrong meeting matters only if it changes someone's miles.
+// These go through the awards, since a wrong split matters only if it changes someone's miles.
 import ./charts { Chart }
 import ./checks { check_trips }
 import ./comparison { compare }

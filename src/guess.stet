@@ -1,13 +1,14 @@
-// Guesses where a booked and a flown journey meet, between the flights that were kept.
+// Guesses where to split a stretch of a trip. align.stet says how this fits into the lining up.
 //
 // Each journey is read as a row of events: it leaves a city, reaches one, leaves one, and so on.
-// The two rows are lined up as a diff lines up two files, and they meet wherever two events pair
-// off. That's in the same city, or where both stop over, if the member was sent to the wrong one.
+// The two rows are lined up as a diff lines up two files, and they're split wherever two events
+// pair off. That's in the same city, or where both stop over, if the member was sent to the wrong
+// one.
 import time
 import ./earning { RatedLeg }
 
 // A point in both journeys, as the number of legs that come before it in each.
-pub data Meeting { booked: Size, flown: Size }
+pub data Split { booked: Size, flown: Size }
 
 // What a journey does between two legs. It has an end before its first, and one after its last.
 type Pause = connection | stopover | end
@@ -109,11 +110,11 @@ fn best_moves(
 }
 
 // Two events that pair off, by their positions.
-data Pair { booked: Size, flown: Size }
+data Pair { booked_event: Size, flown_event: Size }
 
-// A leg is two events.
-fn Pair.meeting(self) -> Meeting {
-  Meeting { booked: (@booked + 1) / 2, flown: (@flown + 1) / 2 }
+// A leg is two events, so a split comes before a departure's leg, and after an arrival's.
+fn Pair.split(self) -> Split {
+  Split { booked: (@booked_event + 1) / 2, flown: (@flown_event + 1) / 2 }
 }
 
 fn line_up(booked: [Event], flown: [Event], pair_score: fn(Event, Event) -> Int?) -> List<Pair> {
@@ -125,7 +126,7 @@ fn line_up(booked: [Event], flown: [Event], pair_score: fn(Event, Event) -> Int?
       :skip_booked => i += 1
       :skip_flown => j += 1
       :pair => {
-        pairs.push(Pair { booked: i, flown: j })
+        pairs.push(Pair { booked_event: i, flown_event: j })
         i += 1
         j += 1
       }
@@ -137,10 +138,10 @@ fn line_up(booked: [Event], flown: [Event], pair_score: fn(Event, Event) -> Int?
 
 // Adds up how much shorter the flown journey is than the booked one, from each pair to the next.
 fn miles_unflown(booked: [Event], flown: [Event], pairs: [Pair]) -> Int {
-  ends = Pair { booked: booked.size - 1, flown: flown.size - 1 }
+  ends = Pair { booked_event: booked.size - 1, flown_event: flown.size - 1 }
   var total = 0, previous_lead = 0
   for pair in pairs + [ends] {
-    lead = booked[pair.booked].miles - flown[pair.flown].miles
+    lead = booked[pair.booked_event].miles - flown[pair.flown_event].miles
     total += max(lead - previous_lead, 0)
     previous_lead = lead
   }
@@ -149,7 +150,7 @@ fn miles_unflown(booked: [Event], flown: [Event], pairs: [Pair]) -> Int {
 }
 
 fn most_days_apart(booked: [Event], flown: [Event], pairs: [Pair]) -> Int {
-  pairs.map(pair => days_apart(booked[pair.booked], flown[pair.flown])).max() else 0
+  pairs.map(pair => days_apart(booked[pair.booked_event], flown[pair.flown_event])).max() else 0
 }
 
 // Dates mislead when a whole trip has moved, since its way out may then fall on the date of the
@@ -165,24 +166,24 @@ fn best_pairs(booked: [Event], flown: [Event]) -> List<Pair> {
 
 // Splits one replacement at its stopovers, so that the way out and the way home stay apart even if
 // the two journeys turn round in different cities, or one of them ends there.
-fn stop_meetings(booked_legs: [RatedLeg], flown_legs: [RatedLeg]) -> List<Meeting> {
+fn stopover_splits(booked_legs: [RatedLeg], flown_legs: [RatedLeg]) -> List<Split> {
   lead = booked_legs.sum(leg => leg.distance) - flown_legs.sum(leg => leg.distance)
   line_up(events(booked_legs), events(flown_legs), (a, b) => score_stops(a, b, lead))
-    .map(pair => pair.meeting())
+    .map(pair => pair.split())
 }
 
-// Adds the meetings that `find` gives between each of the known ones and the next.
+// Adds the splits that `find` gives between each of the known ones and the next.
 pub fn fill_in(
   booked: [RatedLeg],
   flown: [RatedLeg],
-  known: [Meeting],
-  find: fn([RatedLeg], [RatedLeg]) -> List<Meeting>,
-) -> List<Meeting> {
-  ends = Meeting { booked: booked.size, flown: flown.size }
-  var found = List<Meeting>(), done = Meeting { booked: 0, flown: 0 }
+  known: [Split],
+  find: fn([RatedLeg], [RatedLeg]) -> List<Split>,
+) -> List<Split> {
+  ends = Split { booked: booked.size, flown: flown.size }
+  var found = List<Split>(), done = Split { booked: 0, flown: 0 }
   for next in known + [ends] {
     for inner in find(booked[done.booked..next.booked], flown[done.flown..next.flown]) {
-      found.push(Meeting { booked: done.booked + inner.booked, flown: done.flown + inner.flown })
+      found.push(Split { booked: done.booked + inner.booked, flown: done.flown + inner.flown })
     }
 
     found.push(next)
@@ -192,10 +193,10 @@ pub fn fill_in(
   found
 }
 
-// Returns the meetings in order. One may be listed more than once.
-pub fn meetings(booked: [RatedLeg], flown: [RatedLeg]) -> List<Meeting> {
+// Returns the splits in order. One may be listed more than once.
+pub fn guess_splits(booked: [RatedLeg], flown: [RatedLeg]) -> List<Split> {
   if booked.is_empty() or flown.is_empty() { return [] }
 
-  paired = best_pairs(events(booked), events(flown)).map(pair => pair.meeting())
-  fill_in(booked, flown, paired, stop_meetings)
+  paired = best_pairs(events(booked), events(flown)).map(pair => pair.split())
+  fill_in(booked, flown, paired, stopover_splits)
 }
