@@ -1,9 +1,13 @@
-// Where a booked and a flown journey are split. Two rules come first, and the rest is a guess.
+// Chooses where to split a stretch of a trip. align.stet says how this fits into the lining up.
+//
+// Two rules come before the guess. A diverted flight starts a match with its booking, and so does a
+// flown leg that follows a gap with a booked leg that leaves its city that day.
 import ./earning { RatedLeg }
 import ./guess { Split, fill_in, guess_splits }
 
-// Returns the point just before each flight that's in both journeys, wherever it landed.
-fn shared_flights(booked: [RatedLeg], flown: [RatedLeg]) -> List<Split> {
+// Returns the split just before each diverted flight. A stretch has no kept flights, so that's
+// every flight that's in both of its journeys.
+fn diversions(booked: [RatedLeg], flown: [RatedLeg]) -> List<Split> {
   claim every i in 0..booked.size {
     every j in 0..flown.size {
       if booked[i].leg.flight() == flown[j].leg.flight() {
@@ -23,19 +27,22 @@ fn shared_flights(booked: [RatedLeg], flown: [RatedLeg]) -> List<Split> {
   found
 }
 
-// A split here would put one of the shared flights on one side, and its booking on the other.
-fn parts_a_flight(split: Split, shared: [Split]) -> Bool {
-  shared.any(own => (own.booked < split.booked) != (own.flown < split.flown))
+// The split would put a diverted flight on one side, and its booking on the other.
+fn parts_a_flight(split: Split, diverted: [Split]) -> Bool {
+  diverted.any(flight => (flight.booked < split.booked) != (flight.flown < split.flown))
 }
 
 fn leave_together(a: RatedLeg, b: RatedLeg) -> Bool {
   a.leg.date == b.leg.date and a.origin_city == b.origin_city
 }
 
-// Returns, in order, the points just before each shared flight, and before each flown leg that
-// follows a gap, if a booked leg leaves its city that day.
-fn required_splits(booked: [RatedLeg], flown: [RatedLeg], previous: RatedLeg?) -> List<Split> {
-  shared = shared_flights(booked, flown)
+// Returns the splits that the two rules call for, in order.
+fn required_splits(
+  booked: [RatedLeg],
+  flown: [RatedLeg],
+  diverted: [Split],
+  previous: RatedLeg?,
+) -> List<Split> {
   var required = List<Split>(), first_left = 0
   for at, rated in flown {
     landed_in = if at == 0 { previous?.destination_city } else { flown[at - 1].destination_city }
@@ -43,13 +50,13 @@ fn required_splits(booked: [RatedLeg], flown: [RatedLeg], previous: RatedLeg?) -
     if follows_gap
         and booked[first_left..].find_where(leg => leave_together(leg, rated)) is some(skipped) {
       split = Split { booked: first_left + skipped, flown: at }
-      if not parts_a_flight(split, shared) {
+      if not parts_a_flight(split, diverted) {
         required.push(split)
         first_left = split.booked + 1
       }
     }
 
-    if shared.first_where(own => own.flown == at) is some(split) {
+    if diverted.first_where(flight => flight.flown == at) is some(split) {
       required.push(split)
       first_left = split.booked + 1
     }
@@ -58,10 +65,14 @@ fn required_splits(booked: [RatedLeg], flown: [RatedLeg], previous: RatedLeg?) -
   required
 }
 
-// Booked legs that nothing replaced stand alone, so the journeys are also split between those.
-fn has_split(found: [Split], split: Split) -> Bool {
-  (split.flown == 0 or found.any(at => at.flown == split.flown and at.booked <= split.booked))
-    and found.any(at => at.flown == split.flown and at.booked >= split.booked)
+// A split needn't be listed to be made. Between two splits that have no flown leg between them,
+// each booked leg stands alone, so every point from the one to the other is a split too.
+fn has_split(found: [Split], wanted: Split) -> Bool {
+  // The start of the stretch counts as a split, though `found` needn't list it.
+  has_one_before = wanted.flown == 0
+    or found.any(split => split.flown == wanted.flown and split.booked <= wanted.booked)
+  has_one_after = found.any(split => split.flown == wanted.flown and split.booked >= wanted.booked)
+  has_one_before and has_one_after
 }
 
 pub spec fn parts_no_flight(split: Split, booked: [RatedLeg], flown: [RatedLeg]) -> Bool {
@@ -82,21 +93,23 @@ pub fn splits(
 ) -> List<Split> {
   claim every split in result { parts_no_flight(split, booked, flown) }
 
+  diverted = diversions(booked, flown)
+
   // The kept flight that follows may be either leg of a split after a gap.
   required = if kept_after is some(kept) {
-    required_splits(booked + [kept], flown + [kept], kept_before)
+    required_splits(booked + [kept], flown + [kept], diverted, kept_before)
   } else {
-    required_splits(booked, flown, kept_before)
+    required_splits(booked, flown, diverted, kept_before)
   }
 
   // A guess from the whole stretch has more to go on, so it stands unless it breaks a rule.
-  shared = shared_flights(booked, flown)
   guessed = guess_splits(booked, flown)
   if required.all(split => has_split(guessed, split))
-      and not guessed.any(split => parts_a_flight(split, shared)) {
+      and not guessed.any(split => parts_a_flight(split, diverted)) {
     return guessed
   }
 
   // The filter keeps each flight with its booking, however the guess scores their pieces.
-  fill_in(booked, flown, required, guess_splits).filter(split => not parts_a_flight(split, shared))
+  fill_in(booked, flown, required, guess_splits)
+    .filter(split => not parts_a_flight(split, diverted))
 }
