@@ -119,9 +119,9 @@ fn run(options: Options) {
   }
 
   // The lines that are printed settle the checked trips against the ledger that was read, and they
-  // meet what settlement.waiting_pays_no_flight_twice requires.
+  // meet what settlement.no_flight_stays_paid_twice requires.
   claim before print_postings(lines) {
-    any settlement.settle_through(compared, against, through) returned settled {
+    any settlement.settle(compared, against, through) returned settled {
       lines == settled
         and through == options.through
         and not overlaps.has_overlap(compared)
@@ -183,7 +183,7 @@ fn run(options: Options) {
       fail bad_data(options.trips.text(), e)
     }
 
-    lines = settlement.settle_through(comparisons, posted, options.through) catch e {
+    lines = settlement.settle(comparisons, posted, options.through) catch e {
       fail bad_data(options.trips.text(), e)
     }
 

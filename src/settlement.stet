@@ -1,4 +1,9 @@
 // Works out the lines that bring the ledger to what each trip is due.
+//
+// The claims of `settle` are the promises about one run. Those about the ledger afterward are in
+// after_settling.stet.
+part after_settling
+
 import big { Integer }
 import ./already_paid { check_already_paid, has_paid_flight }
 import ./comparison { Comparison, adds_up }
@@ -59,41 +64,6 @@ spec fn corrects(line: Posting, compared: Comparison, posted: Ledger) -> Bool {
       == due_to(dues(compared.award), line.entry) - posted.balance(line.trip, line.entry)
 }
 
-pub fn settle(comparisons: [Comparison], posted: Ledger) -> List<Posting> {
-  proved require comparisons.all(compared => adds_up(compared))
-  proved require comparisons.all_distinct(compared => compared.trip.id())
-
-  // With these lines, each entry of a trip in the file has what it's due.
-  claim every compared in comparisons {
-    every entry: Entry {
-      posted.balance(compared.trip.id(), entry) + added_to(result, compared.trip.id(), entry)
-        == due_to(dues(compared.award), entry)
-    }
-  }
-
-  // **Exactly its new award,** whatever it had before.
-  claim every compared in comparisons {
-    posted.total(compared.trip.id()) + added_in(result, compared.trip.id()) == compared.award.miles
-  }
-
-  // Each line is the whole correction of a wrong balance, in a trip that's in the file.
-  claim every line in result {
-    comparisons.any(compared => corrects(line, compared, posted))
-  }
-
-  // Miles are taken back only from a balance above 0.
-  claim every line in result {
-    line.miles.value() > 0 or posted.balance(line.trip, line.entry) > 0
-  }
-
-  var lines = List<Posting>()
-  for compared in comparisons {
-    lines.append(lines_for(compared.trip.id(), still_owed(compared, posted)))
-  }
-
-  lines
-}
-
 spec fn not_waiting(comparisons: [Comparison], through: Date?) -> [Comparison] {
   comparisons.filter(compared => not compared.trip.waits(through))
 }
@@ -111,22 +81,22 @@ spec fn stays_paid(comparisons: [Comparison], posted: Ledger, through: Date?) ->
   }
 }
 
-// Settles the trips that don't wait.
-pub fn settle_through(
-  take comparisons: List<Comparison>,
-  posted: Ledger,
-  through: Date?,
-) -> List<Posting> {
+// Returns the lines for the trips that don't wait. With no date, that's all of them.
+pub fn settle(take comparisons: List<Comparison>, posted: Ledger, through: Date?) -> List<Posting> {
   proved require comparisons.all(compared => adds_up(compared))
   proved require comparisons.all_distinct(compared => compared.trip.id())
   proved require not has_paid_flight(comparisons, posted)
 
   claim fails == stays_paid(old comparisons, posted, through)
 
-  // The other trips get just the lines that they would in a file of their own.
+  // With these lines, each entry of a trip that doesn't wait has what it's due.
   claim if succeeds {
-    result == settle(not_waiting(old comparisons, through), posted)
-      and not has_paid_flight(not_waiting(old comparisons, through), posted)
+    every compared in not_waiting(old comparisons, through) {
+      every entry: Entry {
+        posted.balance(compared.trip.id(), entry) + added_to(result, compared.trip.id(), entry)
+          == due_to(dues(compared.award), entry)
+      }
+    }
   }
 
   // **Exactly its new award,** unless it waits. **A waiting trip's miles stay as they were.**
@@ -141,163 +111,51 @@ pub fn settle_through(
     }
   }
 
+  // Each line is the whole correction of a wrong balance, in a trip of the file that doesn't wait.
+  claim if succeeds {
+    every line in result {
+      not_waiting(old comparisons, through).any(compared => corrects(line, compared, posted))
+    }
+  }
+
+  // Miles are taken back only from a balance above 0.
+  claim if succeeds {
+    every line in result {
+      line.miles.value() > 0 or posted.balance(line.trip, line.entry) > 0
+    }
+  }
+
+  // No settled trip earns for a flight that's paid in a trip that isn't settled.
+  claim if succeeds {
+    not has_paid_flight(not_waiting(old comparisons, through), posted)
+  }
+
   ready = comparisons.into_filtered(compared => not compared.trip.waits(through))
 
   // Nothing is taken back from a waiting trip, so its flights stay paid, like those of a trip
-  // that's only in the ledger.
+  // that's only in the ledger. With no date, no trip waits, so this would only repeat the caller's
+  // check, at the cost of another pass over the ledger.
   if through is not none {
     check_already_paid(ready, posted) catch paid { fail PaidInWaitingTrip { paid } }
   }
 
-  settle(ready, posted)
-}
-
-spec fn is_appended(before: Ledger, lines: [Posting], after: Ledger) -> Bool {
-  every trip: TripId {
-    every entry: Entry {
-      after.balance(trip, entry) == before.balance(trip, entry) + added_to(lines, trip, entry)
-    }
-  }
-}
-
-pub proof fn settling_again_prints_nothing(
-  comparisons: [Comparison],
-  before: Ledger,
-  after: Ledger,
-) {
-  require comparisons.all(compared => adds_up(compared))
-  require comparisons.all_distinct(compared => compared.trip.id())
-
-  claim if is_appended(before, settle(comparisons, before), after) {
-    settle(comparisons, after).is_empty()
-  }
-}
-
-// Whatever the entry is due is for a leg that earns in the trip.
-spec fn is_earned(compared: Comparison, entry: Entry) -> Bool {
-  due_to(dues(compared.award), entry) == 0
-    or any leg: Leg { earns_in(compared, leg) and leg.segment() == entry.segment }
-}
-
-proof fn only_earning_legs_are_due(compared: Comparison, entry: Entry) {
-  require adds_up(compared)
-
-  claim is_earned(compared, entry)
-
-  due = dues(compared.award).first_where(each => each.entry == entry and each.miles != 0)
-    else return
-  credit = compared.award.credits.first_where(each => pays(each, due)) else return
-  if credit.legs.flown.first_where(each => each.leg.segment() == entry.segment) is some(rated) {
-    prove compared.award.credits.flat_map(each => each.legs.flown).has(rated)
-    prove earns_in(compared, rated.leg)
-  } else if credit.legs.booked.first_where(each => each.rated.leg.segment() == entry.segment)
-      is some(booking) {
-    prove earns_in(compared, booking.rated.leg)
-  }
-}
-
-// **Never paid twice.** Afterward, a flight that's paid in one of the file's trips is paid in no
-// other trip of that member, whether that's in the file or only in the ledger.
-pub proof fn no_flight_stays_paid_twice(
-  comparisons: [Comparison],
-  before: Ledger,
-  after: Ledger,
-  trip: TripId,
-  entry: Entry,
-  other_trip: TripId,
-  other_entry: Entry,
-) {
-  require comparisons.all(compared => adds_up(compared))
-  require comparisons.all_distinct(compared => compared.trip.id())
-  require not has_overlap(comparisons), not has_paid_flight(comparisons, before)
-  require comparisons.any(compared => compared.trip.id() == trip)
-  require other_trip.member == trip.member, other_trip.name != trip.name
-  require is_one_flight(entry.segment, other_entry.segment)
-
-  claim if is_appended(before, settle(comparisons, before), after) {
-    after.balance(trip, entry) <= 0 or after.balance(other_trip, other_entry) <= 0
-  }
-
-  ours = comparisons.find_where(compared => compared.trip.id() == trip) else return
-  only_earning_legs_are_due(comparisons[ours], entry)
-  if comparisons.find_where(compared => compared.trip.id() == other_trip) is some(other) {
-    only_earning_legs_are_due(comparisons[other], other_entry)
-    prove due_to(dues(comparisons[ours].award), entry) == 0
-      or due_to(dues(comparisons[other].award), other_entry) == 0
-  } else {
-    prove due_to(dues(comparisons[ours].award), entry) == 0
-      or before.balance(other_trip, other_entry) <= 0
-    prove added_to(settle(comparisons, before), other_trip, other_entry) == 0
-  }
-}
-
-// **Never paid twice,** even if the other trip waits.
-pub proof fn waiting_pays_no_flight_twice(
-  comparisons: List<Comparison>,
-  through: Date?,
-  before: Ledger,
-  after: Ledger,
-  settled: Comparison,
-  entry: Entry,
-  other_trip: TripId,
-  other_entry: Entry,
-) {
-  require comparisons.all(compared => adds_up(compared))
-  require comparisons.all_distinct(compared => compared.trip.id())
-  require not has_overlap(comparisons), not has_paid_flight(comparisons, before)
-  require comparisons.has(settled), not settled.trip.waits(through)
-  require other_trip.member == settled.trip.member, other_trip.name != settled.trip.name
-  require is_one_flight(entry.segment, other_entry.segment)
-
-  claim if settle_through(comparisons, before, through) returns lines {
-    if is_appended(before, lines, after) {
-      after.balance(settled.trip.id(), entry) <= 0 or after.balance(other_trip, other_entry) <= 0
-    }
-  }
-
-  ready = not_waiting(comparisons, through)
-  if has_paid_flight(ready, before) { return }
-  no_flight_stays_paid_twice(
-    ready,
-    before,
-    after,
-    settled.trip.id(),
-    entry,
-    other_trip,
-    other_entry,
-  )
-}
-
-// The second run isn't refused either.
-pub proof fn settling_through_again_prints_nothing(
-  comparisons: List<Comparison>,
-  through: Date?,
-  before: Ledger,
-  after: Ledger,
-) {
-  require comparisons.all(compared => adds_up(compared))
-  require comparisons.all_distinct(compared => compared.trip.id())
-  require not has_paid_flight(comparisons, before)
-
-  claim if settle_through(comparisons, before, through) returns lines {
-    if is_appended(before, lines, after) {
-      not has_paid_flight(comparisons, after)
-        and not stays_paid(comparisons, after, through)
-        and if settle_through(comparisons, after, through) returns again { again.is_empty() }
-    }
-  }
-
-  ready = not_waiting(comparisons, through)
-  settling_again_prints_nothing(ready, before, after)
-  if is_appended(before, settle(ready, before), after) {
-    prove every trip: TripId {
+  prove ready.all_distinct(compared => compared.trip.id())
+  var lines = List<Posting>()
+  for at, compared in ready {
+    invariant every line in lines { ready[..at].any(done => corrects(line, done, posted)) }
+    invariant every done in ready[..at] {
       every entry: Entry {
-        ready.any(compared => compared.trip.id() == trip)
-          or added_to(settle(ready, before), trip, entry) == 0
+        posted.balance(done.trip.id(), entry) + added_to(lines, done.trip.id(), entry)
+          == due_to(dues(done.award), entry)
       }
     }
 
-    prove not has_paid_flight(comparisons, after)
-    prove stays_paid(comparisons, after, through) == stays_paid(comparisons, before, through)
+    invariant every done in ready[..at] {
+      posted.total(done.trip.id()) + added_in(lines, done.trip.id()) == done.award.miles
+    }
+
+    lines.append(lines_for(compared.trip.id(), still_owed(compared, posted)))
   }
+
+  lines
 }

@@ -9,7 +9,7 @@ import ./takebacks { check_lost_charts, check_reused_names }
 import ./trips { Trip, TripId }
 
 fn expect_lines(booked: Str, flown: Str, had: [Str], expected: [Str]) {
-  expect settle([compare(trip(booked, flown), test_charts())], ledger_of(had))
+  expect settle([compare(trip(booked, flown), test_charts())], ledger_of(had), none)
     == expected.map(line => posting(line))
 }
 
@@ -219,17 +219,17 @@ test "one settlement after another matches a plain model, and keeps the rules" (
     through: Date? = run.through.map(number => day(number))
     ready = comparisons.filter(compared => not model_waits(compared.trip, through))
     if model_refuses(ready, lines) {
-      expect settle_through(comparisons, read_back(lines), through) fails PaidInWaitingTrip { .. }
+      expect settle(comparisons, read_back(lines), through) fails PaidInWaitingTrip { .. }
       continue
     }
 
-    printed = settle_through(comparisons, read_back(lines), through)
+    printed = settle(comparisons, read_back(lines), through)
     expect printed == ready.flat_map(compared => model_lines(compared, lines))
 
     lines.append(printed)
     expect check_reused_names(all_trips, read_back(lines)) succeeds
     expect check_lost_charts(all_trips, all_charts, read_back(lines)) succeeds
-    expect settle_through(comparisons, read_back(lines), through) == []
+    expect settle(comparisons, read_back(lines), through) == []
     for compared in ready {
       id = compared.trip.id()
       expect total(lines, line => line.trip == id) == compared.award.miles
