@@ -9,7 +9,7 @@ import time
 import ./already_paid
 import ./charts { Chart }
 import ./checks
-import ./comparison { Comparison }
+import ./comparison { Comparison, adds_up }
 import ./earning
 import ./ledger { Ledger }
 import ./legs { Date }
@@ -67,13 +67,39 @@ fn read_list<T: Json + Owned>(file: cli.File) -> List<T> {
   json.decode_strict<List<T>>(source) catch e { fail bad_data(file.text(), e) }
 }
 
+spec fn is_whole_file(all_charts: [Chart], file: cli.File) -> Bool {
+  any read_list<Chart>(source) returned in_file {
+    identical(source, file) and all_charts == in_file
+  }
+}
+
+fn read_charts(file: cli.File) -> List<Chart> {
+  claim if succeeds { is_whole_file(result, file) }
+  claim if succeeds { result.all_distinct(chart => (chart.carrier, chart.since)) }
+
+  all_charts = read_list<Chart>(file)
+  checks.check_charts(all_charts) catch e { fail bad_data(file.text(), e) }
+  all_charts
+}
+
+fn read_trips(file: cli.File) -> List<Trip> {
+  claim if succeeds { result.all(trip => checks.is_sound(trip)) }
+  claim if succeeds {
+    any checks.check_trips(checked) returned _ { checked == result }
+  }
+
+  all_trips = read_list<Trip>(file)
+  checks.check_trips(all_trips) catch e { fail bad_data(file.text(), e) }
+  all_trips
+}
+
 fn read_ledger(file: cli.File) -> Ledger {
   source = read_file(file)
   Ledger.decode(source) catch e { fail bad_data(file.text(), e) }
 }
 
 fn compare(trip: Trip, all_charts: [Chart]) -> Comparison {
-  claim if succeeds { result.trip == trip }
+  claim if succeeds { result.trip == trip and adds_up(result) }
 
   comparison.compare(trip, all_charts) catch e {
     fail match e {
@@ -81,6 +107,69 @@ fn compare(trip: Trip, all_charts: [Chart]) -> Comparison {
       comparison.Mismatch(miles) => Failure { cause: :mismatch, message: "{trip.name}: {miles}" }
     }
   }
+}
+
+// No flight earns in two of the trips, and none is paid both as canceled and as added.
+spec fn pays_each_flight_once(comparisons: [Comparison]) -> Bool {
+  not overlaps.has_overlap(comparisons)
+    and not comparisons.any(compared => out_of_order.pays_both_ways(compared.award))
+}
+
+fn compare_all(all_trips: [Trip], all_charts: [Chart], file: cli.File) -> List<Comparison> {
+  claim if succeeds { result.map(compared => compared.trip) == all_trips }
+  claim if succeeds {
+    result.all(compared => adds_up(compared)) and pays_each_flight_once(result)
+  }
+
+  comparisons = all_trips.map(trip => compare(trip, all_charts))
+  {
+    overlaps.check_overlaps(comparisons)
+    out_of_order.check_out_of_order(comparisons)
+  } catch e {
+    fail bad_data(file.text(), e)
+  }
+
+  comparisons
+}
+
+// Makes the checks that only a settlement needs, and then returns its lines.
+fn check_and_settle(
+  take comparisons: List<Comparison>,
+  all_trips: [Trip],
+  all_charts: [Chart],
+  posted: Ledger,
+  through: Date?,
+) -> List<Posting> {
+  proved require comparisons.map(compared => compared.trip) == all_trips
+  proved require comparisons.all(compared => adds_up(compared))
+
+  // The lines are just what `settle` gives, so its promises are about them.
+  claim if succeeds {
+    any settlement.settle(given, against, date) returned lines {
+      given == old comparisons
+        and identical(against, posted)
+        and date == through
+        and lines == result
+    }
+  }
+
+  // **A reused name takes back no miles** from the earlier trip that had it.
+  claim if succeeds {
+    takebacks.spares_namesakes(result, all_trips, posted)
+      and not all_trips.any(trip => takebacks.has_reused_name(trip, posted))
+  }
+
+  // **A missing chart takes back no miles** from a leg that's listed.
+  claim if succeeds {
+    takebacks.spares_uncharted(result, all_trips, all_charts)
+      and not all_trips.any(trip => takebacks.has_lost_chart(trip, all_charts, posted))
+  }
+
+  checks.check_repeated_names(all_trips)
+  already_paid.check_already_paid(comparisons, posted)
+  takebacks.check_reused_names(all_trips, posted)
+  takebacks.check_lost_charts(all_trips, all_charts, posted)
+  settlement.settle(comparisons, posted, through)
 }
 
 fn output_lost(reason: io.Error) -> Failure {
@@ -93,109 +182,59 @@ fn print_postings(lines: [Posting]) {
   }
 }
 
-fn run(options: Options) {
-  // Only trips and charts that passed their checks are compared, as compare's claims need.
-  claim before comparison.compare(trip, given_charts) {
-    checks.is_sound(trip) and given_charts.all_distinct(chart => (chart.carrier, chart.since))
-  }
-
-  // Each trip is compared by all the charts in the file, just as they were read.
-  claim before comparison.compare(_, given_charts) {
-    any read_list<Chart>(file) returned in_file {
-      identical(file, options.charts) and given_charts == in_file
-    }
-  }
-
-  // Nothing is printed until every trip has been compared, no flight earns in two of them, and none
-  // is paid both as canceled and as added.
-  claim before io.with_stdout(_) {
-    any checks.check_trips(checked) returned _ {
-      any overlaps.check_overlaps(compared) returned _ {
-        compared.map(each => each.trip) == checked
-          and not overlaps.has_overlap(compared)
-          and not compared.any(each => out_of_order.pays_both_ways(each.award))
-      }
-    }
-  }
-
-  // The lines that are printed settle the checked trips against the ledger that was read, and they
-  // meet what settlement.no_flight_stays_paid_twice requires.
-  claim before print_postings(lines) {
-    any settlement.settle(compared, against, through) returned settled {
-      lines == settled
-        and through == options.through
-        and not overlaps.has_overlap(compared)
-        and not already_paid.has_paid_flight(compared, against)
-        and not compared.any(each => out_of_order.pays_both_ways(each.award))
-        and (any read_ledger(_) returned in_file { identical(in_file, against) })
-        and any checks.check_trips(checked) returned _ {
-          compared.map(each => each.trip) == checked
-        }
-    }
-  }
-
-  // **Miles aren't taken back by mistake.**
-  claim before print_postings(lines) {
-    any checks.check_trips(checked) returned _ {
-      any read_ledger(_) returned in_file {
-        takebacks.spares_namesakes(lines, checked, in_file)
-          and not checked.any(trip => takebacks.has_reused_name(trip, in_file))
-      }
-    }
-  }
-
-  claim before print_postings(lines) {
-    any checks.check_trips(checked) returned _ {
-      any read_list<Chart>(file) returned in_file {
-        identical(file, options.charts)
-          and takebacks.spares_uncharted(lines, checked, in_file)
-          and any read_ledger(_) returned against {
-            not checked.any(trip => takebacks.has_lost_chart(trip, in_file, against))
-          }
-      }
-    }
-  }
-
-  all_charts = read_list<Chart>(options.charts)
-  checks.check_charts(all_charts) catch e { fail bad_data(options.charts.text(), e) }
-
-  all_trips = read_list<Trip>(options.trips)
-  checks.check_trips(all_trips) catch e { fail bad_data(options.trips.text(), e) }
-
-  // Every trip is worked out first, so that a bad one leaves no partial report.
-  comparisons = all_trips.map(trip => compare(trip, all_charts))
-  prove comparisons.map(each => each.trip) == all_trips
-  overlaps.check_overlaps(comparisons) catch e { fail bad_data(options.trips.text(), e) }
-  out_of_order.check_out_of_order(comparisons) catch e { fail bad_data(options.trips.text(), e) }
-
-  if options.settle is some(file) {
-    posted = read_ledger(file)
-    checks.check_repeated_names(all_trips) catch e { fail bad_data(options.trips.text(), e) }
-    already_paid.check_already_paid(comparisons, posted) catch e {
-      fail bad_data(options.trips.text(), e)
-    }
-
-    takebacks.check_reused_names(all_trips, posted) catch e {
-      fail bad_data(options.trips.text(), e)
-    }
-
-    takebacks.check_lost_charts(all_trips, all_charts, posted) catch e {
-      fail bad_data(options.trips.text(), e)
-    }
-
-    lines = settlement.settle(comparisons, posted, options.through) catch e {
-      fail bad_data(options.trips.text(), e)
-    }
-
-    print_postings(lines)
-    return
-  }
-
+fn print_report(comparisons: [Comparison]) {
   io.with_stdout(add => {
     for compared in comparisons { add(report.trip_report(compared)) }
     add(report.summary(comparisons))
   }) catch e {
     fail output_lost(e)
+  }
+}
+
+spec fn passed_the_checks(comparisons: [Comparison]) -> Bool {
+  pays_each_flight_once(comparisons) and any checks.check_trips(checked) returned _ {
+    comparisons.map(compared => compared.trip) == checked
+  }
+}
+
+// Each step claims what it does, and these claims say that it's given the right values.
+fn run(options: Options) {
+  // A trip is compared only once it's checked, and by all the charts in the file, which have no
+  // ties.
+  claim before comparison.compare(trip, given_charts) {
+    checks.is_sound(trip)
+      and is_whole_file(given_charts, options.charts)
+      and given_charts.all_distinct(chart => (chart.carrier, chart.since))
+  }
+
+  // Nothing is printed until every trip has been compared, and has passed all its checks.
+  claim before io.with_stdout(_) {
+    any compare_all(_, _, _) returned comparisons { passed_the_checks(comparisons) }
+  }
+
+  // The lines that are printed settle those trips, by the charts, ledger and date that were given.
+  claim before print_postings(lines) {
+    any check_and_settle(comparisons, _, given_charts, posted, through) returned settled {
+      lines == settled
+        and passed_the_checks(comparisons)
+        and is_whole_file(given_charts, options.charts)
+        and through == options.through
+        and any read_ledger(_) returned in_file { identical(in_file, posted) }
+    }
+  }
+
+  all_charts = read_charts(options.charts)
+  all_trips = read_trips(options.trips)
+  comparisons = compare_all(all_trips, all_charts, options.trips)
+  if options.settle is some(file) {
+    posted = read_ledger(file)
+    lines = check_and_settle(comparisons, all_trips, all_charts, posted, options.through) catch e {
+      fail bad_data(options.trips.text(), e)
+    }
+
+    print_postings(lines)
+  } else {
+    print_report(comparisons)
   }
 }
 
