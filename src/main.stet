@@ -21,6 +21,8 @@ import ./settlement
 import ./takebacks
 import ./trips { Trip }
 
+const through_option = "--through"
+
 // Compares the old and the new frequent flyer awards for each trip.
 data Options {
   charts: cli.File,   // the earning charts, as JSON
@@ -30,7 +32,10 @@ data Options {
 } where through is none or settle is not none, "--through needs --settle"
 
 Options is cli.Cli {
-  charts as "CHARTS", trips as "TRIPS", settle as "--settle LEDGER", through as "--through DATE"
+  charts as "CHARTS",
+  trips as "TRIPS",
+  settle as "--settle LEDGER",
+  through as "{through_option} DATE"
 }
 
 table Cause   | exit_code: u8 {
@@ -238,22 +243,22 @@ fn run(options: Options) {
   }
 }
 
-// If DATE is forgotten, CHARTS is taken for it, and cli only says that an operand is missing.
-fn lacks_date() -> Bool {
+// If DATE is forgotten, CHARTS is taken for it. cli counts the operands before it reads a value, so
+// it would only say that one is missing. This gives the error that it would have found next.
+fn blame_date(error: cli.Error) -> cli.Error {
   args = Env.args()
-  at = args.find_where(arg => arg == "--through") else return false
-  args.get(at + 1) is some(value) and time.Date.parse(value) is none
+  if error.reason is :too_few
+      and args.find_where(arg => arg == through_option) is some(at)
+      and args.get(at + 1) is some(value)
+      and time.Date.read(value) is none {
+    return cli.invalid("miles", system.unquoted_line("{through_option} {time.Date.misfit}"))
+  }
+
+  error
 }
 
 fn main() -> u8 {
-  options = cli.read<Options>("miles") catch e {
-    if e.reason is :too_few and lacks_date() {
-      return cli.report(cli.invalid("miles", "--through must be a date, such as 2026-01-02"))
-    }
-
-    return cli.report(e)
-  }
-
+  options = cli.read<Options>("miles") catch e { return cli.report(blame_date(e)) }
   run(options) catch failure {
     return io.report(failure.cause.exit_code, "miles: {system.unquoted_line(failure.message)}")
   }
