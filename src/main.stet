@@ -238,9 +238,11 @@ fn run(options: Options) {
     }
 
     print_postings(lines)
-  } else {
-    print_report(comparisons)
+    return
   }
+
+  // In an `else`, this would keep all_trips in memory while the report is laid out.
+  print_report(comparisons)
 }
 
 // If DATE is forgotten, CHARTS is taken for it. cli counts the operands before it reads a value, so
