@@ -1,11 +1,15 @@
 #!/bin/sh
 # Runs the built program, with its Python, on the sample trips, and compares the whole report.
-# Then it makes README.md's settlement and correction, and lets that trip wait instead.
+# Then it runs README.md's first example, makes its settlement and correction, and lets that trip
+# wait instead.
 set -eu
 samples=$(dirname "$0")/../samples
 
 "$PROGRAM" "$samples/charts.json" "$samples/trips.json" > report
 diff "$samples/report.txt" report
+
+"$PROGRAM" "$samples/charts.json" "$samples/late.json" > report
+sed -n '/^\$ tmp.main samples/,/^```/p' "$samples/../README.md" | sed '1d;$d' | diff - report
 
 code=0
 "$PROGRAM" "$samples/charts.json" "$samples/trips.json" > /dev/full 2> errors || code=$?
